@@ -1,0 +1,3 @@
+# replicated
+
+Add-wins sets and nested maps that synchronise through small deltas.
