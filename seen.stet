@@ -1,0 +1,121 @@
+// Tags, and the compact record of those that have been seen, which stands in for tombstones.
+
+import sorted { SortedMap }
+
+// Names one addition. Each replica counts its own additions, from 1.
+pub data Tag { replica: Text, counter: Int }
+Tag is Ordered
+
+// All of a replica's tags from `first` to `last`, inclusive.
+pub data Run { replica: Text, first: Int, last: Int }
+  where 1 <= first <= last, "must have 1 <= first <= last"
+
+pub fn Run.has(self, tag: Tag) -> Bool {
+  tag.replica == @replica and @first <= tag.counter <= @last
+}
+
+// A set of tags, kept as the fewest runs that cover it. So a replica costs one run, and each gap in
+// its tags costs another.
+pub type Seen {
+  // Maps each run's last tag to its first counter.
+  starts: SortedMap<Tag, Int> = SortedMap.new(),
+}
+  claim @starts.is_valid()
+  claim every run in @starts.entries() { 1 <= run.value <= run.key.counter }
+
+  // Runs never overlap or touch, so there's always a missing tag between two of them.
+  claim every a in @starts.entries() {
+    every b in @starts.entries() {
+      if a.key.replica == b.key.replica and a.key.counter < b.key.counter {
+        a.key.counter + 1 < b.value
+      }
+    }
+  }
+
+pub fn Seen.new() -> Seen {
+  claim every tag: Tag { not result.covers(tag) }
+
+  Seen {}
+}
+
+pub spec fn Seen.covers(self, tag: Tag) -> Bool {
+  any run in @starts.entries() {
+    run.key.replica == tag.replica and run.value <= tag.counter <= run.key.counter
+  }
+}
+
+pub fn Seen.has(self, tag: Tag) -> Bool {
+  claim result == @covers(tag)
+
+  run = @starts.iter().at_least(tag).first() else return false
+  run.key.replica == tag.replica and run.value <= tag.counter
+}
+
+// Returns the highest counter that has been seen from a replica, or 0 if none has.
+pub fn Seen.last_counter(self, replica: Str) -> Int {
+  claim result >= 0
+  claim every tag: Tag {
+    if tag.replica == replica and @covers(tag) { tag.counter <= result }
+  }
+
+  claim result == 0 or @covers(Tag { replica, counter: result })
+
+  highest = Tag { replica, counter: Int.max_value() }
+  run = @starts.iter().at_most(highest).descending().first() else return 0
+  if run.key.replica == replica { run.key.counter } else { 0 }
+}
+
+// Returns the runs in order of replica, and then of counter.
+pub fn Seen.runs(self) -> List<Run> {
+  claim every tag: Tag {
+    @covers(tag) == any run in result { run.has(tag) }
+  }
+
+  @starts.iter().map((end, first) => Run { replica: end.replica, first, last: end.counter })
+}
+
+// Adds a run's tags, and joins it to every run that it overlaps or touches.
+pub fn Seen.add(edit self, run: Run) {
+  claim every tag: Tag { @covers(tag) == ((old self).covers(tag) or run.has(tag)) }
+
+  var joined = run
+  while @take_neighbor(joined) is some(neighbor) {
+    invariant joined.replica == run.replica
+    invariant every tag: Tag {
+      (@covers(tag) or joined.has(tag)) == ((old self).covers(tag) or run.has(tag))
+    }
+
+    decreases @starts.size
+
+    joined = Run {
+      replica: run.replica,
+      first: min(joined.first, neighbor.first),
+      last: max(joined.last, neighbor.last),
+    }
+  }
+
+  _ = @starts.put(Tag { replica: run.replica, counter: joined.last }, joined.first)
+}
+
+// Removes and returns a run that overlaps or touches the given one, if there is one.
+fn Seen.take_neighbor(edit self, run: Run) -> Run? {
+  claim if result is some(found) {
+    found.replica == run.replica
+      and found.first - 1 <= run.last
+      and run.first - 1 <= found.last
+      and @starts.size < old @starts.size
+      and every tag: Tag { (old self).covers(tag) == (@covers(tag) or found.has(tag)) }
+  } else {
+    identical(self, old self) and every other in @starts.entries() {
+      other.key.replica != run.replica
+        or other.key.counter + 1 < run.first
+        or run.last + 1 < other.value
+    }
+  }
+
+  next = try @starts.iter().at_least(Tag { replica: run.replica, counter: run.first - 1 }).first()
+  if next.key.replica != run.replica or next.value - 1 > run.last { return none }
+  found = Run { replica: run.replica, first: next.value, last: next.key.counter }
+  _ = @starts.remove(Tag { replica: found.replica, counter: found.last })
+  found
+}
