@@ -39,6 +39,7 @@ pub fn Seen.new() -> Seen {
 }
 
 pub spec fn Seen.covers(self, tag: Tag) -> Bool {
+  opaque
   any run in @starts.entries() {
     run.key.replica == tag.replica and run.value <= tag.counter <= run.key.counter
   }
@@ -95,6 +96,21 @@ pub fn Seen.add(edit self, run: Run) {
   }
 
   _ = @starts.put(Tag { replica: run.replica, counter: joined.last }, joined.first)
+}
+
+pub fn Seen.add_all(edit self, other: Seen) {
+  claim every tag: Tag {
+    @covers(tag) == ((old self).covers(tag) or other.covers(tag))
+  }
+
+  runs = other.runs()
+  for at, run in runs {
+    invariant every tag: Tag {
+      @covers(tag) == ((old self).covers(tag) or any done in runs[..at] { done.has(tag) })
+    }
+
+    @add(run)
+  }
 }
 
 // Removes and returns a run that overlaps or touches the given one, if there is one.

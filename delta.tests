@@ -1,0 +1,37 @@
+fn tag(replica: Str, counter: Int) -> Tag { Tag { replica, counter } }
+
+fn first_addition(replica: Str, item: Str) -> Delta<Text> {
+  Delta<Text>.replacing([], Addition { tag: tag(replica, 1), item })
+}
+
+fn merged(deltas: [Delta<Text>]) -> Delta<Text> {
+  var all = Delta<Text>.new()
+  for delta in deltas { all.merge(delta) }
+  all
+}
+
+test "a removal takes only its own tags, whether it comes early or late" {
+  ann = first_addition("ann", "milk")
+  bo = first_addition("bo", "milk")
+  removal = Delta<Text>.removing([tag("ann", 1)])
+  all = merged(each([ann, bo, removal], [removal, bo, ann], [ann, removal, bo, ann, bo]))
+  expect all.live.keys() == [tag("bo", 1)]
+}
+
+test "a replica's next tag follows the highest that was seen, even across a gap" {
+  state = Delta<Text>.removing([tag("ann", 2), tag("ann", 7), tag("bo", 9)])
+  expect state.next_tag("ann") == tag("ann", 8)
+  expect state.next_tag("cy") == tag("cy", 1)
+}
+
+test "a counter doesn't wrap around" {
+  state = Delta<Text>.removing([tag("ann", Int.max_value())])
+  expect state.next_tag("ann") fails CounterExhausted {}
+}
+
+test "a tag on two items is refused, and nothing of that delta is merged" {
+  var state = first_addition("bo", "milk")
+  clash = merged([first_addition("ann", "eggs"), first_addition("bo", "tea")])
+  expect state.merge(clash) fails TagReused { tag: Tag { replica: "bo", counter: 1 } }
+  expect state.live.values() == ["milk"] and not state.seen.has(tag("ann", 1))
+}
