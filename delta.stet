@@ -79,7 +79,7 @@ internal fn Delta.replacing(tags: [Tag], addition: Addition<Item>) -> Delta<Item
 // Returns the tag for a replica's next addition. The counter comes from what has been seen, and not
 // from a field of its own, so a state can't be saved without it.
 internal fn Delta.next_tag(self, replica: Str) -> Tag fails CounterExhausted {
-  claim fails == @has_seen(Tag { replica, counter: Int.max_value() })
+  claim fails == @is_exhausted(replica)
   claim if succeeds { result.replica == replica and result.counter >= 1 }
   claim if succeeds {
     every tag: Tag {
@@ -122,6 +122,13 @@ internal fn Delta.check_agrees_with(self, other: Delta<Item>) fails TagReused {
 // seen, so a small delta is quick however large this one is.
 internal fn Delta.absorb(edit self, other: Delta<Item>) -> Changes<Item> {
   claim @is_merge_of(old self, other)
+  claim every item: Item {
+    every tag: Tag {
+      (@item_at(tag) == some(item))
+        == (lists(result.gained, item, tag)
+          or ((old self).item_at(tag) == some(item) and not lists(result.dropped, item, tag)))
+    }
+  }
 
   changes = Changes { dropped: @dropped_by(other), gained: @gained_from(other) }
   @seen.add_all(other.seen)
@@ -231,6 +238,24 @@ pub spec fn Delta.has_live(self, addition: Addition<Item>) -> Bool {
 
 pub spec fn Delta.has_removed(self, tag: Tag) -> Bool { @has_seen(tag) and @item_at(tag) is none }
 
+pub spec fn Delta.has_item(self, item: Item) -> Bool {
+  any tag: Tag { @item_at(tag) == some(item) }
+}
+
+pub spec fn Delta.is_exhausted(self, replica: Str) -> Bool {
+  @has_seen(Tag { replica, counter: Int.max_value() })
+}
+
+// Whether all that's live in a delta is this item, under a tag of the replica's own that's new to
+// the state `before`.
+pub spec fn Delta.adds_only(self, item: Item, replica: Str, before: Delta<Item>) -> Bool {
+  every tag: Tag {
+    if @item_at(tag) is some(added) {
+      added == item and tag.replica == replica and not before.has_seen(tag)
+    }
+  }
+}
+
 pub spec fn Delta.conflicts_with(self, other: Delta<Item>) -> Bool {
   any tag: Tag {
     @item_at(tag) is some(own) and other.item_at(tag) is some(theirs) and own != theirs
@@ -254,4 +279,8 @@ pub spec fn Delta.is_merge_of(self, a: Delta<Item>, b: Delta<Item>) -> Bool {
 
 internal spec fn has_tag<Item>(additions: [Addition<Item>], tag: Tag) -> Bool {
   any addition in additions { addition.tag == tag }
+}
+
+internal spec fn lists<Item: Equal>(additions: [Addition<Item>], item: Item, tag: Tag) -> Bool {
+  any addition in additions { addition.tag == tag and addition.item == item }
 }

@@ -1,0 +1,110 @@
+// One replica of an add-wins set.
+
+import ./delta { Addition, CounterExhausted, Delta, TagReused }
+import ./index { Index }
+import ./seen { Tag }
+
+// It can't be copied, since two copies would give the same tag to different additions.
+pub unique type AddWinsSet<Element: Key + Ordered + Copy + Owned> {
+  pub readonly replica: Text,
+  state: Delta<Element>,
+  index: Index<Element>,
+}
+  claim every element: Element {
+    every tag: Tag {
+      @index.holds(element, tag) == (@state.item_at(tag) == some(element))
+    }
+  }
+
+// Returns an empty set. No other replica of it may ever have had the same identity.
+pub fn AddWinsSet.new(replica: Str) -> AddWinsSet<Element> {
+  claim every tag: Tag { not result.state.has_seen(tag) }
+
+  AddWinsSet { replica, state: Delta.new(), index: Index.new() }
+}
+
+pub fn AddWinsSet.has(self, element: Element) -> Bool {
+  claim result == @state.has_item(element)
+
+  @index.has(element)
+}
+
+// Returns the elements in ascending order, which is the same on every replica.
+pub fn AddWinsSet.elements(self) -> List<Element> {
+  claim every element: Element { result.has(element) == @state.has_item(element) }
+
+  @index.elements()
+}
+
+pub fn AddWinsSet.size(self) -> Int { @index.size }
+
+pub fn AddWinsSet.is_empty(self) -> Bool { @index.is_empty() }
+
+// Adds an element, and returns the delta to send. Adding one that's already there still counts as
+// an edit, since it protects the element from a concurrent removal.
+pub fn AddWinsSet.add(edit self, element: Element) -> Delta<Element> fails CounterExhausted {
+  claim fails == (old @state).is_exhausted(@replica)
+  claim if succeeds {
+    @state.is_merge_of(old @state, result) and @state.has_item(element)
+  } else {
+    identical(@state, old @state)
+  }
+
+  claim if succeeds { result.adds_only(element, @replica, old @state) }
+  claim if succeeds {
+    every tag: Tag {
+      result.has_removed(tag) == ((old @state).item_at(tag) == some(element))
+    }
+  }
+
+  addition = Addition { tag: @state.next_tag(@replica), item: element }
+  delta = Delta.replacing(@index.tags_of(element), addition)
+  @absorb(delta)
+  delta
+}
+
+// Removes the additions of an element that this replica has seen, and returns the delta to send.
+pub fn AddWinsSet.remove(edit self, element: Element) -> Delta<Element> {
+  claim @state.is_merge_of(old @state, result) and not @state.has_item(element)
+  claim every tag: Tag {
+    result.item_at(tag) is none
+      and result.has_seen(tag) == ((old @state).item_at(tag) == some(element))
+  }
+
+  delta = Delta<Element>.removing(@index.tags_of(element))
+  @absorb(delta)
+  delta
+}
+
+// Removes every addition that this replica has seen, and returns the delta to send.
+pub fn AddWinsSet.clear(edit self) -> Delta<Element> {
+  claim @state.is_merge_of(old @state, result)
+  claim every tag: Tag {
+    result.item_at(tag) is none and result.has_seen(tag) == ((old @state).item_at(tag) is not none)
+  }
+
+  prove every tag: Tag {
+    if @state.item_at(tag) is some(element) { @index.holds(element, tag) }
+  }
+
+  delta = Delta<Element>.removing(@index.all_tags())
+  @absorb(delta)
+  delta
+}
+
+// Applies a delta from any replica of this set. Deltas can come in any order, and any number of
+// times. If this fails, the set is left as it was.
+pub fn AddWinsSet.apply(edit self, delta: Delta<Element>) fails TagReused {
+  claim fails == (old @state).conflicts_with(delta)
+  claim if succeeds { @state.is_merge_of(old @state, delta) } else { identical(@state, old @state) }
+
+  @state.check_agrees_with(delta)
+  @absorb(delta)
+}
+
+fn AddWinsSet.absorb(edit self, delta: Delta<Element>) {
+  claim @state.is_merge_of(old @state, delta)
+
+  changes = @state.absorb(delta)
+  @index.update(changes)
+}
