@@ -7,17 +7,29 @@
 pub module
 
 import ./delta
+import ./map
+import ./path_index
 import ./seen
 import ./set
-
-pub type Addition<Item> = delta.Addition<Item>
 
 // One replica of a set.
 pub type AddWinsSet<Element: Key + Ordered + Copy + Owned> = set.AddWinsSet<Element>
 
-// What an edit returns, for the other replicas to apply.
+// One replica of a map, in which each path of keys holds a set of elements and further keys.
+pub type NestedMap<K: Key + Ordered + Copy + Owned, Element: Key + Ordered + Copy + Owned> =
+  map.NestedMap<K, Element>
+
+// An element of a map, with its path.
+pub type Entry<K, Element> = path_index.Entry<K, Element>
+
+// What an edit returns, for the other replicas to apply. A set's Items are its elements.
 pub type Delta<Item: Equal + Copy + Owned> = delta.Delta<Item>
 
+// A map's Items are its entries.
+pub type MapDelta<K: Key + Ordered + Copy + Owned, Element: Key + Ordered + Copy + Owned> =
+  map.MapDelta<K, Element>
+
+pub type Addition<Item> = delta.Addition<Item>
 pub type Tag = seen.Tag
 pub type TagReused = delta.TagReused
 pub type CounterExhausted = delta.CounterExhausted
