@@ -4,6 +4,10 @@
 // To a delta, each tag is unseen, live or removed, and a merge only moves it forward in that order.
 // A removed tag is one that's seen and isn't live, so it takes no room of its own.
 
+part plain
+
+import bytes { Bytes }
+import json { Json }
 import sorted { SortedMap }
 import ./seen { Run, Seen, Tag }
 
@@ -131,7 +135,7 @@ internal fn Delta.absorb(edit self, other: Delta<Item>) -> Changes<Item> {
   }
 
   changes = Changes { dropped: @dropped_by(other), gained: @gained_from(other) }
-  @seen.add_all(other.seen)
+  @seen.add_all(other.seen.runs())
   remove_each(edit @live, changes.dropped)
   put_each(edit @live, changes.gained)
   changes

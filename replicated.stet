@@ -29,7 +29,12 @@ pub type Delta<Item: Equal + Copy + Owned> = delta.Delta<Item>
 pub type MapDelta<K: Key + Ordered + Copy + Owned, Element: Key + Ordered + Copy + Owned> =
   map.MapDelta<K, Element>
 
+// A delta as plain data, and its parts.
+pub type PlainDelta<Item> = delta.PlainDelta<Item>
 pub type Addition<Item> = delta.Addition<Item>
+pub type Run = seen.Run
 pub type Tag = seen.Tag
+
+// The ways that a call can fail.
 pub type TagReused = delta.TagReused
 pub type CounterExhausted = delta.CounterExhausted

@@ -98,12 +98,11 @@ pub fn Seen.add(edit self, run: Run) {
   _ = @starts.put(Tag { replica: run.replica, counter: joined.last }, joined.first)
 }
 
-pub fn Seen.add_all(edit self, other: Seen) {
+pub fn Seen.add_all(edit self, runs: [Run]) {
   claim every tag: Tag {
-    @covers(tag) == ((old self).covers(tag) or other.covers(tag))
+    @covers(tag) == ((old self).covers(tag) or any run in runs { run.has(tag) })
   }
 
-  runs = other.runs()
   for at, run in runs {
     invariant every tag: Tag {
       @covers(tag) == ((old self).covers(tag) or any done in runs[..at] { done.has(tag) })

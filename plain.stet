@@ -1,0 +1,66 @@
+// The plain data form of a delta, for sending and saving.
+
+part of delta
+
+// `added` lists the live additions, and `seen` the tags that the delta knows of. A tag that's in
+// `seen` and not in `added` has been removed.
+pub data PlainDelta<Item> { added: List<Addition<Item>>, seen: List<Run> }
+pub PlainDelta<Item: Json> is Json
+pub PlainDelta<Item: Bytes<For>> is Bytes
+
+// Returns the delta as plain data. Both lists are in order of tag, and the runs are as few as can
+// be, so the result doesn't depend on the order in which deltas were merged.
+pub fn Delta.to_plain(self) -> PlainDelta<Item> {
+  claim result.describes(self)
+
+  added = @live.iter().map((tag, item) => Addition { tag, item })
+  PlainDelta { added, seen: @seen.runs() }
+}
+
+// Reads a delta from plain data. The lists may be in any order and have repeats, and `seen` needn't
+// mention the tags in `added`, since all of those have only one meaning.
+pub fn Delta.from_plain(plain: PlainDelta<Item>) -> Delta<Item> fails TagReused {
+  claim fails == any a in plain.added {
+    any b in plain.added { a.tag == b.tag and a.item != b.item }
+  }
+
+  claim if succeeds { plain.describes(result) }
+
+  var live = SortedMap<Tag, Item>.new(), seen = Seen.new()
+  seen.add_all(plain.seen)
+  spec listed = seen
+  for at, addition in plain.added {
+    invariant live.is_valid()
+    invariant every done in plain.added[..at] { live.value_of(done.tag) == some(done.item) }
+    invariant every tag: Tag {
+      (live.value_of(tag) is not none) == has_tag(plain.added[..at], tag)
+        and seen.covers(tag) == (listed.covers(tag) or has_tag(plain.added[..at], tag))
+    }
+
+    if live.put(addition.tag, addition.item) is some(earlier) and earlier != addition.item {
+      fail TagReused { tag: addition.tag }
+    }
+
+    seen.add(run_of(addition.tag))
+  }
+
+  Delta { live, seen }
+}
+
+// This lets every format, such as JSON, write and read a Delta as its plain form.
+pub Delta<Item: Equal + Copy + Owned> is StandIn {
+  rejection = "must not have one tag on two items"
+
+  fn stand_in(self) -> PlainDelta<Item> { @to_plain() }
+
+  fn from_stand_in(take plain: PlainDelta<Item>) -> Delta<Item>? {
+    Delta.from_plain(plain) catch TagReused(_) { return none }
+  }
+}
+
+pub spec fn PlainDelta.describes<Item: Equal + Copy + Owned>(self, delta: Delta<Item>) -> Bool {
+  (every addition in @added { delta.has_live(addition) }) and every tag: Tag {
+    (delta.item_at(tag) is not none) == has_tag(@added, tag)
+      and delta.has_seen(tag) == (has_tag(@added, tag) or any run in @seen { run.has(tag) })
+  }
+}

@@ -1,0 +1,60 @@
+import bytes
+import json
+import replicated { AddWinsSet, Delta, MapDelta, NestedMap, PlainDelta }
+
+fn read(text: Str) -> Delta<Text> { json.decode<Delta<Text>>(text) }
+
+test "a set's deltas have this JSON" {
+  var ann = AddWinsSet<Text>.new("ann")
+  expect json.encode(ann.add("milk"))
+    == `{"added":[{"tag":{"replica":"ann","counter":1},"item":"milk"}],`
+      + `"seen":[{"replica":"ann","first":1,"last":1}]}`
+  expect json.encode(ann.remove("milk"))
+    == `{"added":[],"seen":[{"replica":"ann","first":1,"last":1}]}`
+}
+
+test "a map's delta has this JSON, and reads back from it and from bytes" {
+  var ann = NestedMap<Text, Int>.new("ann")
+  _ = ann.put(["shop", "eggs"], 6)
+  delta = ann.put(["shop", "eggs"], 12)
+  text =
+    `{"added":[{"tag":{"replica":"ann","counter":2},"item":{"path":["shop","eggs"],"element":12}}],`
+      + `"seen":[{"replica":"ann","first":1,"last":2}]}`
+  expect json.encode(delta) == text
+  expect json.decode<MapDelta<Text, Int>>(text).to_plain() == delta.to_plain()
+  expect bytes.try_decode<MapDelta<Text, Int>>(bytes.encode(delta))?.to_plain() == delta.to_plain()
+}
+
+test "untidy plain data is accepted, and tidied" {
+  tea = `{"tag":{"replica":"a","counter":6},"item":"tea"}`
+  runs = `{"replica":"a","first":3,"last":5},{"replica":"a","first":1,"last":4}`
+  expect json.encode(read("\{\"added\":[{tea},{tea}],\"seen\":[{runs}]}"))
+    == "\{\"added\":[{tea}]," + `"seen":[{"replica":"a","first":1,"last":6}]}`
+}
+
+test "plain data that has no meaning is refused" {
+  text = each(
+    `{}`,
+    `{"seen":[{"replica":"a","first":1,"last":2}]}`,
+    `{"added":[],"seen":[{"replica":"a","first":0,"last":2}]}`,
+    `{"added":[],"seen":[{"replica":"a","first":3,"last":2}]}`,
+    `{"added":[{"tag":{"replica":"a","counter":0},"item":"x"}],"seen":[]}`,
+    `{"added":[{"tag":{"replica":"a","counter":1},"item":"x"},`
+      + `{"tag":{"replica":"a","counter":1},"item":"y"}],"seen":[]}`,
+  )
+
+  expect read(text) fails json.Error { .. }
+}
+
+test "a run of every counter is applied without counting through it" {
+  var ann = AddWinsSet<Text>.new("ann")
+  _ = ann.add("milk")
+  ann.apply(read(`{"added":[],"seen":[{"replica":"ann","first":1,"last":9223372036854775807}]}`))
+  expect ann.add("tea") fails replicated.CounterExhausted {}
+  expect ann.is_empty()
+}
+
+test "any plain delta that's accepted reads back the same" (plain: PlainDelta<Bool>) {
+  delta = Delta.from_plain(plain) catch replicated.TagReused(_) { return }
+  expect Delta.from_plain(delta.to_plain()).to_plain() == delta.to_plain()
+}
