@@ -260,6 +260,12 @@ pub spec fn Delta.adds_only(self, item: Item, replica: Str, before: Delta<Item>)
   }
 }
 
+pub spec fn Delta.means_the_same_as(self, other: Delta<Item>) -> Bool {
+  every tag: Tag {
+    @has_seen(tag) == other.has_seen(tag) and @item_at(tag) == other.item_at(tag)
+  }
+}
+
 pub spec fn Delta.conflicts_with(self, other: Delta<Item>) -> Bool {
   any tag: Tag {
     @item_at(tag) is some(own) and other.item_at(tag) is some(theirs) and own != theirs

@@ -151,6 +151,24 @@ pub fn NestedMap.apply(edit self, delta: MapDelta<K, Element>) fails TagReused {
   @absorb(delta)
 }
 
+// Returns the whole state as one delta. Save it for `restore`, or send it to a replica that's new
+// or has missed some deltas.
+pub fn NestedMap.snapshot(self) -> MapDelta<K, Element> {
+  claim identical(result, @state)
+
+  @state
+}
+
+// Brings a replica back from its snapshot, with its counter. To keep its identity, it has to have
+// every addition that it ever sent. If you can't be sure of that, give it a new identity.
+pub fn NestedMap.restore(replica: Str, snapshot: MapDelta<K, Element>) -> NestedMap<K, Element> {
+  claim result.state.means_the_same_as(snapshot)
+
+  var restored = NestedMap<K, Element>.new(replica)
+  restored.absorb(snapshot)
+  restored
+}
+
 fn NestedMap.absorb(edit self, delta: MapDelta<K, Element>) {
   claim @state.is_merge_of(old @state, delta)
 

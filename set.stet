@@ -102,6 +102,24 @@ pub fn AddWinsSet.apply(edit self, delta: Delta<Element>) fails TagReused {
   @absorb(delta)
 }
 
+// Returns the whole state as one delta. Save it for `restore`, or send it to a replica that's new
+// or has missed some deltas.
+pub fn AddWinsSet.snapshot(self) -> Delta<Element> {
+  claim identical(result, @state)
+
+  @state
+}
+
+// Brings a replica back from its snapshot, with its counter. To keep its identity, it has to have
+// every addition that it ever sent. If you can't be sure of that, give it a new identity.
+pub fn AddWinsSet.restore(replica: Str, snapshot: Delta<Element>) -> AddWinsSet<Element> {
+  claim result.state.means_the_same_as(snapshot)
+
+  var restored = AddWinsSet<Element>.new(replica)
+  restored.absorb(snapshot)
+  restored
+}
+
 fn AddWinsSet.absorb(edit self, delta: Delta<Element>) {
   claim @state.is_merge_of(old @state, delta)
 

@@ -1,0 +1,37 @@
+import json
+import replicated { AddWinsSet, Delta, NestedMap }
+
+test "a restored replica doesn't reuse the tag of something that it had removed" {
+  var ann = AddWinsSet<Text>.new("ann"), bo = AddWinsSet<Text>.new("bo")
+  bo.apply(ann.add("milk"))
+  bo.apply(ann.remove("milk"))
+  saved = json.encode(ann.snapshot())
+
+  var restored = AddWinsSet.restore("ann", json.decode<Delta<Text>>(saved))
+  bo.apply(restored.add("tea"))
+  expect bo.elements() == ["tea"]
+}
+
+test "a replica can be restored from an old snapshot and the deltas that it has sent since" {
+  var ann = AddWinsSet<Text>.new("ann"), bo = AddWinsSet<Text>.new("bo")
+  saved = ann.snapshot()
+  sent = ann.add("milk")
+  bo.apply(sent)
+
+  var restored = AddWinsSet.restore("ann", saved)
+  restored.apply(sent)
+  bo.apply(restored.add("tea"))
+  expect bo.elements() == ["milk", "tea"]
+}
+
+test "a snapshot makes up for lost deltas, and keeps the receiver's own edits" {
+  var ann = NestedMap<Text, Text>.new("ann")
+  _ = ann.add(["shop"], "milk")
+  var bo = NestedMap.restore("bo", ann.snapshot())
+
+  _ = ann.remove_key(["shop"])
+  _ = ann.add(["shop"], "tea")
+  _ = bo.add(["shop"], "eggs")
+  bo.apply(ann.snapshot())
+  expect bo.elements(["shop"]) == ["eggs", "tea"]
+}
