@@ -23,6 +23,10 @@ pub data Addition<Item> { tag: Tag, item: Item }
 // The additions that a merge took away and brought in.
 internal data Changes<Item> { dropped: List<Addition<Item>>, gained: List<Addition<Item>> }
 
+// Counts all that a replica keeps track of. A gap is a stretch of one replica's tags that's missing
+// though a later tag has arrived. Losing a removal, or a replica's latest delta, leaves no gap.
+pub data Bookkeeping { live_tags: Int, replicas: Int, gaps: Int }
+
 // Two different items have the same tag. Either two replicas share an identity, or one was restored
 // from a snapshot that's older than a delta that it had sent.
 pub data TagReused { tag: Tag }
@@ -99,6 +103,15 @@ fn run_of(tag: Tag) -> Run {
   require tag.counter >= 1
 
   Run { replica: tag.replica, first: tag.counter, last: tag.counter }
+}
+
+internal fn Delta.bookkeeping(self) -> Bookkeeping {
+  runs = @seen.runs()
+  Bookkeeping {
+    live_tags: @live.size,
+    replicas: Set.of(runs.map(run => run.replica)).size,
+    gaps: runs.count(run => run.first > 1),
+  }
 }
 
 // Merges another delta into this one, which then has the effect of both. If that fails, this one is

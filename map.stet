@@ -1,7 +1,7 @@
 // One replica of a nested map, which is an add-wins set of entries that each carry their whole
 // path. Keys have no tags of their own, so removing one can't take an addition that it hadn't seen.
 
-import ./delta { Addition, CounterExhausted, Delta, TagReused }
+import ./delta { Addition, Bookkeeping, CounterExhausted, Delta, TagReused }
 import ./path_index { Entry, PathIndex }
 import ./seen { Tag }
 
@@ -168,6 +168,8 @@ pub fn NestedMap.restore(replica: Str, snapshot: MapDelta<K, Element>) -> Nested
   restored.absorb(snapshot)
   restored
 }
+
+pub fn NestedMap.bookkeeping(self) -> Bookkeeping { @state.bookkeeping() }
 
 fn NestedMap.absorb(edit self, delta: MapDelta<K, Element>) {
   claim @state.is_merge_of(old @state, delta)

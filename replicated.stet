@@ -35,6 +35,9 @@ pub type Addition<Item> = delta.Addition<Item>
 pub type Run = seen.Run
 pub type Tag = seen.Tag
 
+// How much a replica is keeping track of.
+pub type Bookkeeping = delta.Bookkeeping
+
 // The ways that a call can fail.
 pub type TagReused = delta.TagReused
 pub type CounterExhausted = delta.CounterExhausted

@@ -1,6 +1,6 @@
 // One replica of an add-wins set.
 
-import ./delta { Addition, CounterExhausted, Delta, TagReused }
+import ./delta { Addition, Bookkeeping, CounterExhausted, Delta, TagReused }
 import ./index { Index }
 import ./seen { Tag }
 
@@ -119,6 +119,8 @@ pub fn AddWinsSet.restore(replica: Str, snapshot: Delta<Element>) -> AddWinsSet<
   restored.absorb(snapshot)
   restored
 }
+
+pub fn AddWinsSet.bookkeeping(self) -> Bookkeeping { @state.bookkeeping() }
 
 fn AddWinsSet.absorb(edit self, delta: Delta<Element>) {
   claim @state.is_merge_of(old @state, delta)
