@@ -121,3 +121,80 @@ pub fn map_batch_is_the_same(
   map.apply(merged(batch))
   (map.snapshot(), map_after(earlier + batch).snapshot())
 }
+
+// Whether a replica knows of all of its own tags that `other` does. That's what it means for its
+// identity to be unique, and for its counter never to have gone backwards.
+spec fn is_up_to_date<Item: Equal + Copy + Owned>(
+  replica: Str,
+  own: Delta<Item>,
+  other: Delta<Item>,
+) -> Bool {
+  every tag: Tag {
+    if tag.replica == replica and other.has_seen(tag) { own.has_seen(tag) }
+  }
+}
+
+// An addition survives a concurrent removal, on both replicas.
+pub fn addition_survives_removal(edit remover: Words, edit adder: Words, element: Text) {
+  proved require is_up_to_date(adder.replica, adder.snapshot(), remover.snapshot())
+
+  claim fails == (old adder).snapshot().is_exhausted(old adder.replica)
+  claim if succeeds { remover.has(element) and adder.has(element) }
+
+  removal = remover.remove(element)
+  remover.apply(adder.add(element))
+  adder.apply(removal)
+}
+
+// It survives the removal of any key too, including those above it.
+pub fn addition_survives_key_removal(
+  edit remover: Lists,
+  edit adder: Lists,
+  removed: List<Text>,
+  path: List<Text>,
+  element: Text,
+) {
+  proved require is_up_to_date(adder.replica, adder.snapshot(), remover.snapshot())
+
+  claim fails == (old adder).snapshot().is_exhausted(old adder.replica)
+  claim if succeeds { remover.has(path, element) and adder.has(path, element) }
+
+  removal = remover.remove_key(removed)
+  remover.apply(adder.add(path, element))
+  adder.apply(removal)
+}
+
+// Removing a key takes all that's beneath it, and nothing else.
+pub fn key_removal_is_exact(edit map: Lists, removed: List<Text>, path: List<Text>, element: Text) {
+  claim map.has(path, element) == ((old map).has(path, element) and not removed.is_prefix_of(path))
+
+  _ = map.remove_key(removed)
+}
+
+// Deltas that a replica has already had don't bring back what it then removed.
+pub fn old_deltas_revive_nothing(edit set: Words, element: Text, repeats: [Delta<Text>]) {
+  proved require every delta in repeats {
+    every tag: Tag {
+      if delta.has_seen(tag) { set.snapshot().has_seen(tag) }
+    }
+  }
+
+  claim not set.has(element)
+
+  _ = set.remove(element)
+  for delta in repeats {
+    invariant not set.snapshot().has_item(element)
+    invariant every tag: Tag {
+      if (old set).snapshot().has_seen(tag) { set.snapshot().has_seen(tag) }
+    }
+
+    set.apply(delta)
+  }
+}
+
+// A delta means the same after a trip through its plain form.
+pub fn plain_form_reads_back(delta: MapDelta<Text, Text>) -> MapDelta<Text, Text> {
+  claim succeeds and result.means_the_same_as(delta)
+
+  Delta.from_plain(delta.to_plain())
+}
