@@ -29,6 +29,11 @@ test "a counter doesn't wrap around" {
   expect state.next_tag("ann") fails CounterExhausted {}
 }
 
+test "failures say what went wrong" {
+  expect "{TagReused { tag: tag("bo", 4) }}" == "replica bo used counter 4 for two items"
+  expect "{CounterExhausted {}}" == "the replica's counter can't go any higher"
+}
+
 test "a tag on two items is refused, and nothing of that delta is merged" {
   var state = first_addition("bo", "milk")
   clash = merged([first_addition("ann", "eggs"), first_addition("bo", "tea")])
