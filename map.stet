@@ -25,7 +25,7 @@ pub unique type NestedMap<K: Key + Ordered + Copy + Owned, Element: Key + Ordere
 
 // Returns an empty map. No other replica of it may ever have had the same identity.
 pub fn NestedMap.new(replica: Str) -> NestedMap<K, Element> {
-  claim every tag: Tag { not result.state.has_seen(tag) }
+  claim result.replica == replica and every tag: Tag { not result.state.has_seen(tag) }
 
   NestedMap { replica, state: Delta.new(), index: PathIndex.new() }
 }
@@ -162,7 +162,7 @@ pub fn NestedMap.snapshot(self) -> MapDelta<K, Element> {
 // Brings a replica back from its snapshot, with its counter. To keep its identity, it has to have
 // every addition that it ever sent. If you can't be sure of that, give it a new identity.
 pub fn NestedMap.restore(replica: Str, snapshot: MapDelta<K, Element>) -> NestedMap<K, Element> {
-  claim result.state.means_the_same_as(snapshot)
+  claim result.replica == replica and result.state.means_the_same_as(snapshot)
 
   var restored = NestedMap<K, Element>.new(replica)
   restored.absorb(snapshot)

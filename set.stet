@@ -18,7 +18,7 @@ pub unique type AddWinsSet<Element: Key + Ordered + Copy + Owned> {
 
 // Returns an empty set. No other replica of it may ever have had the same identity.
 pub fn AddWinsSet.new(replica: Str) -> AddWinsSet<Element> {
-  claim every tag: Tag { not result.state.has_seen(tag) }
+  claim result.replica == replica and every tag: Tag { not result.state.has_seen(tag) }
 
   AddWinsSet { replica, state: Delta.new(), index: Index.new() }
 }
@@ -113,7 +113,7 @@ pub fn AddWinsSet.snapshot(self) -> Delta<Element> {
 // Brings a replica back from its snapshot, with its counter. To keep its identity, it has to have
 // every addition that it ever sent. If you can't be sure of that, give it a new identity.
 pub fn AddWinsSet.restore(replica: Str, snapshot: Delta<Element>) -> AddWinsSet<Element> {
-  claim result.state.means_the_same_as(snapshot)
+  claim result.replica == replica and result.state.means_the_same_as(snapshot)
 
   var restored = AddWinsSet<Element>.new(replica)
   restored.absorb(snapshot)
