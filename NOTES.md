@@ -19,3 +19,15 @@
 6. Nothing is kept for a removed item. Bookkeeping is the live tags, and a run of counters for each
    replica and each gap, and a gap closes when the missing deltas arrive.
 7. A delta means the same after a trip through its plain form.
+
+## Other rules that a user would notice
+- Adding an element that's already there is an edit. It replaces the additions of it that the replica
+  had seen, and so survives a concurrent removal.
+- Removing what isn't there succeeds, and returns a delta that changes nothing.
+- Deltas take effect as they arrive, and none waits for an earlier one. So an element can show for a
+  while on a replica that hasn't yet had the delta that removed or replaced one of its additions.
+- A replica that's given one of its own tags that it didn't know moves its counter past that tag.
+- Plain data may be unsorted, have repeats, or leave an addition's tag out of `seen`. It's refused
+  if a list is missing, a counter is below 1, a run ends before it starts, or a tag has two items.
+- A delta doesn't say which set or map it's for. Keeping those apart is up to the caller.
+- An identity that has ever added something is remembered for good, as one run.

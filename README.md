@@ -1,3 +1,109 @@
 # replicated
 
-Add-wins sets and nested maps that synchronise through small deltas.
+Add-wins sets and nested maps that several replicas can edit at once, such as a shopping list on two
+phones or a cluster's list of members. Each edit returns a small delta, which you deliver in any
+order and any number of times. A removal only affects the additions that its replica had seen, and
+leaves no tombstone.
+
+Add it to a program with `stet add DIR you/replicated`, where DIR is this folder.
+
+```stet
+import json
+import you/replicated { AddWinsSet, Delta, NestedMap }
+
+fn main() {
+  var ann = AddWinsSet<Text>.new("ann-phone"), bo = AddWinsSet<Text>.new("bo-phone")
+  message = json.encode(ann.add("milk"))
+  bo.apply(json.decode<Delta<Text>>(message))
+
+  // Ann removes the milk while Bo adds it again, and the addition wins.
+  removal = ann.remove("milk")
+  ann.apply(bo.add("milk"))
+  bo.apply(removal)
+  Console.print("{ann.elements()} {bo.elements()}")  // ["milk"] ["milk"]
+
+  // It wins beneath a removed key too.
+  var east = NestedMap<Text, Int>.new("east"), west = NestedMap<Text, Int>.new("west")
+  west.apply(east.add(["groups", "admins"], 7))
+  disbanded = east.remove_key(["groups"])
+  east.apply(west.add(["groups", "admins"], 9))
+  west.apply(disbanded)
+  Console.print("{east.elements(["groups", "admins"])}")  // [9]
+}
+```
+
+demo/main.stet is a longer example. Build it with `stet build demo/main.stet -o tmp/demo`.
+
+## What you bring
+- **Key and element types** that have `==` and `<`, such as text, integers, tuples, lists, or a
+  record that says `is Ordered`. A variant can't be ordered, so store its name. Floats can't be keys.
+- **An identity for each replica,** as text that no other replica has ever used.
+- **A counter that never goes backwards.** It's part of the snapshot, so save the snapshot (or add
+  the delta to a log) *before* you send an edit's delta. If a save may be out of date, restore it
+  under a new identity. A replica can't be copied, since the copy would share its counter.
+- **Delivery.** Get every delta to every replica in the end. If some may have been lost, send a
+  snapshot. Peers are trusted: a forged delta can remove anything.
+
+## Calls
+| `AddWinsSet<Element>` | `NestedMap<K, Element>` | What it does |
+|-|-|-|
+| `new(replica)` | `new(replica)` | Makes an empty replica |
+| `add(e)` | `add(path, e)` | Adds an element, and returns a delta |
+| `remove(e)` | `remove(path, e)` | Removes an element, and returns a delta |
+| `clear()` | `remove_key(path)` | Removes everything, or all at and beneath a path, and returns a delta |
+| | `put(path, e)` | Replaces all at and beneath a path with one element, and returns a delta |
+| `apply(delta)` | `apply(delta)` | Takes in a delta or a snapshot |
+| `has(e)`, `elements()` | `has(path, e)`, `elements(path)` | Reads a set, in ascending order |
+| `size()`, `is_empty()` | `has_key(path)`, `keys(path)`, `entries(path)`, `is_empty()` | Reads the rest |
+| `snapshot()` | `snapshot()` | Returns the whole state as a delta |
+| `restore(replica, snapshot)` | `restore(replica, snapshot)` | Makes a replica from a snapshot |
+| `bookkeeping()` | `bookkeeping()` | Counts the live tags, the replicas and the gaps |
+
+A path is a list of keys, of any length. Each path holds a set of elements and further keys, and a
+key exists while some element is at it or beneath it. Concurrent `put`s to one path all survive, so
+`elements(path)` can return several values.
+
+A set's delta is a `Delta<Element>`, and a map's is a `MapDelta<K, Element>`. To send several as
+one, start with `Delta<Element>.new()` and call `merge(delta)` for each.
+
+`apply` and `merge` fail with `TagReused` if one tag is live on two different items, which means
+that an identity was shared or a counter went backwards. That can't always be noticed. `add` and
+`put` fail with `CounterExhausted` once the counter is at 2^63 - 1. A failure changes nothing.
+
+An edit or an `apply` takes a few searches for each tag that it adds or removes, which is some
+microseconds in a replica of a million items. `keys` visits every path beneath the one it's given.
+
+## The plain form
+`delta.to_plain()` returns a `PlainDelta`, which is public data, and `Delta.from_plain(plain)` reads
+it back. The json and bytes modules use that form for you, if they can write your own types.
+
+```json
+{
+  "added": [{"tag": {"replica": "ann", "counter": 2}, "item": {"path": ["eggs"], "element": 12}}],
+  "seen": [{"replica": "ann", "first": 1, "last": 2}]
+}
+```
+
+A tag that's in `seen` and not in `added` has been removed. A set's `item` is just the element.
+
+## What's proved
+These hold for calls that return. The code is generic, and each proof is checked for keys and
+elements of Text or of Int. The first two are about deltas that never put one tag on two items. The
+laws that span several calls are in proved.stet.
+- Replicas that are given the same deltas have the same elements at each path, whatever the order
+  and repeats. An edit does to its own replica just what applying its delta would.
+- Merging deltas first leaves the same state as applying them one by one.
+- A removal's delta names exactly the live additions of that element, or at and beneath that key,
+  that the remover had seen. A concurrent addition survives on both replicas.
+- A removed addition stays removed, whatever is applied later.
+- An addition gets a tag of its replica's own that the replica hasn't seen, and a restored replica
+  has seen all that its snapshot had.
+- The record of tags seen never has two runs that overlap or touch, so only a missing tag can split
+  a run. No path is kept without an element.
+- A delta means the same after `to_plain` and `from_plain`.
+
+## What's only tested
+`keys`, `has_key`, `entries`, `size`, `is_empty`, `bookkeeping` and the order of every listing are
+compared with a model that keeps its tombstones. The JSON and binary encodings have example tests.
+test/scale.stet runs large replicas and prints the times. Nothing is proved about time, or that
+calls never panic.
