@@ -165,15 +165,7 @@ fn remove_each<Item: Equal + Copy + Owned>(
     live.value_of(tag) == if has_tag(additions, tag) { none } else { (old live).value_of(tag) }
   }
 
-  for at, addition in additions {
-    invariant live.is_valid()
-    invariant every tag: Tag {
-      live.value_of(tag)
-        == if has_tag(additions[..at], tag) { none } else { (old live).value_of(tag) }
-    }
-
-    _ = live.remove(addition.tag)
-  }
+  for addition in additions { _ = live.remove(addition.tag) }
 }
 
 fn put_each<Item: Equal + Copy + Owned>(

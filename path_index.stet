@@ -162,10 +162,6 @@ fn PathIndex.under(self, path: List<K>) -> Iter<List<K>, Index<Element>> {
   }
 
   onward = @places.iter().at_least(path)
-  prove every place in @places.entries() {
-    if path.is_prefix_of(place.key) { not lt(place.key, path) }
-  }
-
   past = onward.first_where(place => not starts_with(place.key, path)) else return onward
   prove every place in @places.entries() {
     if path.is_prefix_of(place.key) { lt(place.key, past.key) }

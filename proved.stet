@@ -183,7 +183,6 @@ pub fn old_deltas_revive_nothing(edit set: Words, element: Text, repeats: [Delta
 
   _ = set.remove(element)
   for delta in repeats {
-    invariant not set.snapshot().has_item(element)
     invariant every tag: Tag {
       if (old set).snapshot().has_seen(tag) { set.snapshot().has_seen(tag) }
     }

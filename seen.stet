@@ -103,13 +103,7 @@ pub fn Seen.add_all(edit self, runs: [Run]) {
     @covers(tag) == ((old self).covers(tag) or any run in runs { run.has(tag) })
   }
 
-  for at, run in runs {
-    invariant every tag: Tag {
-      @covers(tag) == ((old self).covers(tag) or any done in runs[..at] { done.has(tag) })
-    }
-
-    @add(run)
-  }
+  for run in runs { @add(run) }
 }
 
 // Removes and returns a run that overlaps or touches the given one, if there is one.
