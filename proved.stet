@@ -102,7 +102,7 @@ pub fn set_batch_is_the_same(
 ) -> (Delta<Text>, Delta<Text>) {
   proved require are_consistent(earlier + batch)
 
-  claim succeeds and result.0.means_the_same_as(result.1)
+  claim succeeds and result.0.means_the_same_as(result.1) and is_sum_of(result.0, earlier + batch)
 
   var set = set_after(earlier)
   set.apply(merged(batch))
@@ -115,7 +115,7 @@ pub fn map_batch_is_the_same(
 ) -> (MapDelta<Text, Text>, MapDelta<Text, Text>) {
   proved require are_consistent(earlier + batch)
 
-  claim succeeds and result.0.means_the_same_as(result.1)
+  claim succeeds and result.0.means_the_same_as(result.1) and is_sum_of(result.0, earlier + batch)
 
   var map = map_after(earlier)
   map.apply(merged(batch))
@@ -169,6 +169,46 @@ pub fn key_removal_is_exact(edit map: Lists, removed: List<Text>, path: List<Tex
   claim map.has(path, element) == ((old map).has(path, element) and not removed.is_prefix_of(path))
 
   _ = map.remove_key(removed)
+}
+
+// So does a put, apart from its own element.
+pub fn put_is_exact(
+  edit map: Lists,
+  target: List<Text>,
+  value: Text,
+  path: List<Text>,
+  element: Text,
+) {
+  claim if succeeds {
+    map.has(path, element)
+      == if target.is_prefix_of(path) {
+        path == target and element == value
+      } else {
+        (old map).has(path, element)
+      }
+  }
+
+  _ = map.put(target, value)
+}
+
+// Removing an element leaves every other one, and the same one at other paths.
+pub fn removal_is_exact(
+  edit map: Lists,
+  target: List<Text>,
+  value: Text,
+  path: List<Text>,
+  element: Text,
+) {
+  claim map.has(path, element)
+    == ((old map).has(path, element) and not (path == target and element == value))
+
+  _ = map.remove(target, value)
+}
+
+pub fn clear_leaves_nothing(edit set: Words, element: Text) {
+  claim not set.has(element)
+
+  _ = set.clear()
 }
 
 // Deltas that a replica has already had don't bring back what it then removed.
