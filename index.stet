@@ -6,11 +6,14 @@ import ./seen { Tag }
 
 // An element can have any number of tags, if its additions arrive long before their removals. So
 // each pair is a key of its own, and no list of tags has to be searched.
+type Pairs<Element: Key + Ordered + Copy + Owned> = SortedMap<(Element, Tag), ()>
+
 pub type Index<Element: Key + Ordered + Copy + Owned> {
-  pairs: SortedMap<(Element, Tag), ()>,
+  pairs: Pairs<Element>,
   pub readonly size: Int,  // The number of different elements.
 }
   claim @pairs.is_valid()
+  claim @size == elements_in(@pairs).size()
 
 pub fn Index.new() -> Index<Element> {
   claim every element: Element {
@@ -33,6 +36,7 @@ pub fn Index.add(edit self, element: Element, tag: Tag) {
 
   if not @has(element) { @size += 1 }
   _ = @pairs.put((element, tag), ())
+  proof count_after_edit(old @pairs, @pairs, element)
 }
 
 pub fn Index.remove(edit self, element: Element, tag: Tag) {
@@ -42,7 +46,8 @@ pub fn Index.remove(edit self, element: Element, tag: Tag) {
     }
   }
 
-  if @pairs.remove((element, tag)) is not none and not @has(element) { @size -= 1 }
+  if @pairs.remove((element, tag)) is not none and not has_element(@pairs, element) { @size -= 1 }
+  proof count_after_edit(old @pairs, @pairs, element)
 }
 
 // Follows what a merge did to the state that this is an index of.
@@ -88,7 +93,19 @@ pub fn Index.is_empty(self) -> Bool {
 pub fn Index.has(self, element: Element) -> Bool {
   claim result == any tag: Tag { @holds(element, tag) }
 
-  @pairs.iter().at_least((element, least_tag())).first() is some(pair) and pair.key.0 == element
+  has_element(@pairs, element)
+}
+
+// `remove` can't call `has`, since it has to ask while the index's size is still out of date.
+fn has_element<Element: Key + Ordered + Copy + Owned>(
+  pairs: Pairs<Element>,
+  element: Element,
+) -> Bool {
+  proved require pairs.is_valid()
+
+  claim result == any tag: Tag { pairs.value_of((element, tag)) is not none }
+
+  pairs.iter().at_least((element, least_tag())).first() is some(pair) and pair.key.0 == element
 }
 
 pub fn Index.tags_of(self, element: Element) -> List<Tag> {
@@ -117,9 +134,65 @@ pub fn Index.elements(self) -> List<Element> {
     result.has(element) == any tag: Tag { @holds(element, tag) }
   }
 
+  claim is_ascending(result) and result.size == @size
+
   var elements = @pairs.iter().map((pair, _) => pair.0)
+  proof @pairs.is_ascending_when_valid()
+  prove elements.size == @pairs.entries().size
+    and every i in 0..elements.size { elements[i] == @pairs.entries()[i].key.0 }
+  prove every j in 0..elements.size {
+    every i in 0..j { elements[i] <= elements[j] }
+  }
+
   elements.dedup()
+  prove is_ascending(elements)
+  prove elements.all_distinct(element => element)
+  prove SpecSet.of(elements) == elements_in(@pairs)
   elements
 }
 
 fn least_tag() -> Tag { Tag { replica: "", counter: Int.min_value() } }
+
+spec fn elements_in<Element: Key + Ordered + Copy + Owned>(
+  pairs: Pairs<Element>,
+) -> SpecSet<Element> {
+  opaque
+
+  claim if pairs.is_valid() {
+    every element: Element {
+      result.has(element) == any tag: Tag { pairs.value_of((element, tag)) is not none }
+    }
+  }
+
+  SpecSet.of(pairs.entries().map(pair => pair.key.0))
+}
+
+// Editing one element's tags leaves the number of other elements alone.
+proof fn count_after_edit<Element: Key + Ordered + Copy + Owned>(
+  before: Pairs<Element>,
+  after: Pairs<Element>,
+  element: Element,
+) {
+  require before.is_valid(), after.is_valid()
+  require every other: Element {
+    every tag: Tag {
+      other == element or after.value_of((other, tag)) == before.value_of((other, tag))
+    }
+  }
+
+  claim elements_in(after).size() - Int(elements_in(after).has(element))
+    == elements_in(before).size() - Int(elements_in(before).has(element))
+
+  prove every other: Element {
+    other == element or elements_in(after).has(other) == elements_in(before).has(other)
+  }
+
+  prove elements_in(after).with_key(element) == elements_in(before).with_key(element)
+}
+
+// Whether each item is less than all those after it, which also rules out repeats.
+pub spec fn is_ascending<T: Ordered>(items: [T]) -> Bool {
+  every later in 0..items.size {
+    every earlier in 0..later { items[earlier] < items[later] }
+  }
+}

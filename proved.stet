@@ -1,6 +1,7 @@
 // The laws that span several calls. Each is a function that makes those calls, with a claim about
 // the outcome. This file is only here for its proofs, and the package's users can't import it.
 
+import ./index { is_ascending }
 import ./replicated { AddWinsSet, Delta, MapDelta, NestedMap, Tag }
 
 type Words = AddWinsSet<Text>
@@ -59,13 +60,28 @@ pub fn map_after(deltas: [MapDelta<Text, Text>]) -> Lists {
   map
 }
 
+proof fn order_is_unique<T: Ordered>(one: [T], other: [T]) {
+  require is_ascending(one), is_ascending(other), every item: T { one.has(item) == other.has(item) }
+
+  claim one == other
+
+  same_members_sorted(one, other, (a, b) => a < b)
+}
+
 // Replicas that get the same deltas agree, whatever the order and however often each one comes.
 pub fn sets_converge(first: [Delta<Text>], second: [Delta<Text>], element: Text) -> Bool {
   proved require are_all_in(first, second), are_all_in(second, first), are_consistent(first)
 
   claim succeeds and result
 
-  set_after(first).has(element) == set_after(second).has(element)
+  one = set_after(first)
+  other = set_after(second)
+  prove one.snapshot().means_the_same_as(other.snapshot())
+  proof order_is_unique(one.elements(), other.elements())
+  one.has(element) == other.has(element)
+    and one.elements() == other.elements()
+    and one.size() == other.size()
+    and one.is_empty() == other.is_empty()
 }
 
 pub fn maps_converge(

@@ -1,7 +1,7 @@
 // One replica of an add-wins set.
 
 import ./delta { Addition, Bookkeeping, CounterExhausted, Delta, TagReused }
-import ./index { Index }
+import ./index { Index, is_ascending }
 import ./seen { Tag }
 
 // It can't be copied, since two copies would give the same tag to different additions.
@@ -32,13 +32,19 @@ pub fn AddWinsSet.has(self, element: Element) -> Bool {
 // Returns the elements in ascending order, which is the same on every replica.
 pub fn AddWinsSet.elements(self) -> List<Element> {
   claim every element: Element { result.has(element) == @state.has_item(element) }
+  claim is_ascending(result) and result.size == @size()
 
   @index.elements()
 }
 
+// Returns the number of different elements.
 pub fn AddWinsSet.size(self) -> Int { @index.size }
 
-pub fn AddWinsSet.is_empty(self) -> Bool { @index.is_empty() }
+pub fn AddWinsSet.is_empty(self) -> Bool {
+  claim result == every element: Element { not @state.has_item(element) }
+
+  @index.is_empty()
+}
 
 // Adds an element, and returns the delta to send. Adding one that's already there still counts as
 // an edit, since it protects the element from a concurrent removal.
