@@ -2,7 +2,8 @@
 // path. Keys have no tags of their own, so removing one can't take an addition that it hadn't seen.
 
 import ./delta { Addition, Bookkeeping, CounterExhausted, Delta, TagReused }
-import ./path_index { Entry, PathIndex }
+import ./index { is_ascending }
+import ./path_index { Entry, PathIndex, are_in_order }
 import ./seen { Tag }
 
 pub type MapDelta<K: Key + Ordered + Copy + Owned, Element: Key + Ordered + Copy + Owned> =
@@ -38,7 +39,11 @@ pub fn NestedMap.has(self, path: List<K>, element: Element) -> Bool {
 }
 
 // Returns true if any element is at the path or beneath it.
-pub fn NestedMap.has_key(self, path: List<K>) -> Bool { @index.has_any_under(path) }
+pub fn NestedMap.has_key(self, path: List<K>) -> Bool {
+  claim result == any entry: Entry<K, Element> { entry.is_under(path) and @state.has_item(entry) }
+
+  @index.has_any_under(path)
+}
 
 // Returns the elements that are at exactly this path, in ascending order.
 pub fn NestedMap.elements(self, path: List<K>) -> List<Element> {
@@ -46,19 +51,40 @@ pub fn NestedMap.elements(self, path: List<K>) -> List<Element> {
     result.has(element) == @state.has_item(Entry { path, element })
   }
 
+  claim is_ascending(result)
+
   if @index.at(path) is some(place) { place.elements() } else { [] }
 }
 
 // Returns the keys that are directly beneath a path, in ascending order. It visits every path
 // that's beneath this one.
-pub fn NestedMap.keys(self, path: List<K>) -> List<K> { @index.keys_under(path) }
+pub fn NestedMap.keys(self, path: List<K>) -> List<K> {
+  claim every key: K {
+    result.has(key)
+      == any entry: Entry<K, Element> { entry.is_under_key(path, key) and @state.has_item(entry) }
+  }
+
+  claim is_ascending(result)
+
+  @index.keys_under(path)
+}
 
 // Returns everything at or beneath a path, in order of path and then of element.
 pub fn NestedMap.entries(self, path: List<K>) -> List<Entry<K, Element>> {
+  claim every entry: Entry<K, Element> {
+    result.has(entry) == (entry.is_under(path) and @state.has_item(entry))
+  }
+
+  claim are_in_order(result)
+
   @index.entries_under(path)
 }
 
-pub fn NestedMap.is_empty(self) -> Bool { @index.is_empty() }
+pub fn NestedMap.is_empty(self) -> Bool {
+  claim result == every entry: Entry<K, Element> { not @state.has_item(entry) }
+
+  @index.is_empty()
+}
 
 // Adds an element to the set at a path, and returns the delta to send. Adding one that's already
 // there still counts as an edit, since it protects the element from a concurrent removal.

@@ -2,7 +2,8 @@
 // the outcome. This file is only here for its proofs, and the package's users can't import it.
 
 import ./index { is_ascending }
-import ./replicated { AddWinsSet, Delta, MapDelta, NestedMap, Tag }
+import ./path_index { are_in_order }
+import ./replicated { AddWinsSet, Delta, Entry, MapDelta, NestedMap, Tag }
 
 type Words = AddWinsSet<Text>
 type Lists = NestedMap<Text, Text>
@@ -68,6 +69,15 @@ proof fn order_is_unique<T: Ordered>(one: [T], other: [T]) {
   same_members_sorted(one, other, (a, b) => a < b)
 }
 
+proof fn entry_order_is_unique(one: [Entry<Text, Text>], other: [Entry<Text, Text>]) {
+  require are_in_order(one), are_in_order(other)
+  require every entry: Entry<Text, Text> { one.has(entry) == other.has(entry) }
+
+  claim one == other
+
+  same_members_sorted(one, other, (a, b) => a.is_before(b))
+}
+
 // Replicas that get the same deltas agree, whatever the order and however often each one comes.
 pub fn sets_converge(first: [Delta<Text>], second: [Delta<Text>], element: Text) -> Bool {
   proved require are_all_in(first, second), are_all_in(second, first), are_consistent(first)
@@ -94,7 +104,18 @@ pub fn maps_converge(
 
   claim succeeds and result
 
-  map_after(first).has(path, element) == map_after(second).has(path, element)
+  one = map_after(first)
+  other = map_after(second)
+  prove one.snapshot().means_the_same_as(other.snapshot())
+  proof order_is_unique(one.elements(path), other.elements(path))
+  proof order_is_unique(one.keys(path), other.keys(path))
+  proof entry_order_is_unique(one.entries(path), other.entries(path))
+  one.has(path, element) == other.has(path, element)
+    and one.has_key(path) == other.has_key(path)
+    and one.elements(path) == other.elements(path)
+    and one.keys(path) == other.keys(path)
+    and one.entries(path) == other.entries(path)
+    and one.is_empty() == other.is_empty()
 }
 
 fn merged<Item: Equal + Copy + Owned>(deltas: [Delta<Item>]) -> Delta<Item> {
