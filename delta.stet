@@ -9,7 +9,7 @@ part plain
 import bytes { Bytes }
 import json { Json }
 import sorted { SortedMap }
-import ./seen { Run, Seen, Tag }
+import ./seen { Run, Seen, Tag, first_runs_are_few, nothing_touches }
 
 // The effect of any number of edits, to a collection of Items.
 pub type Delta<Item: Equal + Copy + Owned> { live: SortedMap<Tag, Item>, seen: Seen }
@@ -88,12 +88,7 @@ internal fn Delta.replacing(tags: [Tag], addition: Addition<Item>) -> Delta<Item
 // from a field of its own, so a state can't be saved without it.
 internal fn Delta.next_tag(self, replica: Str) -> Tag fails CounterExhausted {
   claim fails == @is_exhausted(replica)
-  claim if succeeds { result.replica == replica and result.counter >= 1 }
-  claim if succeeds {
-    every tag: Tag {
-      if tag.replica == replica and @has_seen(tag) { tag.counter < result.counter }
-    }
-  }
+  claim if succeeds { @is_next_tag(replica, result) }
 
   counter = @seen.last_counter(replica).checked_add(1) else fail CounterExhausted {}
   Tag { replica, counter }
@@ -106,10 +101,22 @@ fn run_of(tag: Tag) -> Run {
 }
 
 internal fn Delta.bookkeeping(self) -> Bookkeeping {
+  claim result.counts(self)
+
   runs = @seen.runs()
+  proof first_runs_are_few(runs)
+  prove every run in runs {
+    spec first = Tag { replica: run.replica, counter: run.first }
+    @has_seen(first) and @has_gap_before(first) == (run.first > 1)
+  } by {
+    nothing_touches(runs, run)
+  }
+
+  replicas = Set.of(runs.map(run => run.replica))
+  prove SpecSet.of(replicas.keys()) == SpecSet.of(runs.map(run => run.replica))
   Bookkeeping {
     live_tags: @live.size,
-    replicas: Set.of(runs.map(run => run.replica)).size,
+    replicas: replicas.size,
     gaps: runs.count(run => run.first > 1),
   }
 }
@@ -236,6 +243,13 @@ fn Delta.gained_from(self, other: Delta<Item>) -> List<Addition<Item>> {
 
 // The package's claims are written in these terms.
 
+// Whether these counts account for all that a delta holds, and show a gap just when there is one.
+pub spec fn Bookkeeping.counts<Item: Equal + Copy + Owned>(self, delta: Delta<Item>) -> Bool {
+  delta.live.size == @live_tags
+    and delta.seen.run_count() <= @replicas + @gaps
+    and (@gaps == 0) == delta.has_no_gaps()
+}
+
 pub spec fn Delta.has_seen(self, tag: Tag) -> Bool { @seen.covers(tag) }
 
 // The item that a tag is on, if the tag is live.
@@ -255,13 +269,27 @@ pub spec fn Delta.is_exhausted(self, replica: Str) -> Bool {
   @has_seen(Tag { replica, counter: Int.max_value() })
 }
 
-// Whether all that's live in a delta is this item, under a tag of the replica's own that's new to
-// the state `before`.
+// Whether a tag is a replica's own, and comes straight after the highest that has been seen from
+// it.
+pub spec fn Delta.is_next_tag(self, replica: Str, next: Tag) -> Bool {
+  next.replica == replica and next.counter >= 1 and not @has_gap_before(next) and every tag: Tag {
+    if tag.replica == replica and @has_seen(tag) { tag.counter < next.counter }
+  }
+}
+
+pub spec fn Delta.has_gap_before(self, tag: Tag) -> Bool {
+  tag.counter > 1 and not @has_seen(Tag { replica: tag.replica, counter: tag.counter - 1 })
+}
+
+pub spec fn Delta.has_no_gaps(self) -> Bool {
+  every tag: Tag { not (@has_seen(tag) and @has_gap_before(tag)) }
+}
+
+// Whether all that's live in a delta is this item, under the replica's next tag after the state
+// `before`.
 pub spec fn Delta.adds_only(self, item: Item, replica: Str, before: Delta<Item>) -> Bool {
   every tag: Tag {
-    if @item_at(tag) is some(added) {
-      added == item and tag.replica == replica and not before.has_seen(tag)
-    }
+    if @item_at(tag) is some(added) { added == item and before.is_next_tag(replica, tag) }
   }
 }
 

@@ -195,7 +195,11 @@ pub fn NestedMap.restore(replica: Str, snapshot: MapDelta<K, Element>) -> Nested
   restored
 }
 
-pub fn NestedMap.bookkeeping(self) -> Bookkeeping { @state.bookkeeping() }
+pub fn NestedMap.bookkeeping(self) -> Bookkeeping {
+  claim result.counts(@state)
+
+  @state.bookkeeping()
+}
 
 fn NestedMap.absorb(edit self, delta: MapDelta<K, Element>) {
   claim @state.is_merge_of(old @state, delta)

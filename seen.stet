@@ -45,6 +45,19 @@ pub spec fn Seen.covers(self, tag: Tag) -> Bool {
   }
 }
 
+pub spec fn Seen.run_count(self) -> Int { @starts.size }
+
+// Whether the runs are in order of replica and then of counter, and no two overlap or touch.
+pub spec fn are_apart(runs: [Run]) -> Bool {
+  every later in 0..runs.size {
+    every earlier in 0..later { runs[earlier].is_well_before(runs[later]) }
+  }
+}
+
+pub spec fn Run.is_well_before(self, other: Run) -> Bool {
+  @replica < other.replica or (@replica == other.replica and @last + 1 < other.first)
+}
+
 pub fn Seen.has(self, tag: Tag) -> Bool {
   claim result == @covers(tag)
 
@@ -72,6 +85,9 @@ pub fn Seen.runs(self) -> List<Run> {
     @covers(tag) == any run in result { run.has(tag) }
   }
 
+  claim are_apart(result) and result.size == @run_count()
+
+  proof @starts.is_ascending_when_valid()
   @starts.iter().map((end, first) => Run { replica: end.replica, first, last: end.counter })
 }
 
@@ -127,4 +143,30 @@ fn Seen.take_neighbor(edit self, run: Run) -> Run? {
   found = Run { replica: run.replica, first: next.value, last: next.key.counter }
   _ = @starts.remove(Tag { replica: found.replica, counter: found.last })
   found
+}
+
+// Only one of a replica's runs can start at 1, so each of its others follows a gap.
+pub proof fn first_runs_are_few(runs: [Run]) {
+  require are_apart(runs)
+
+  claim runs.size
+    <= SpecSet.of(runs.map(run => run.replica)).size() + runs.count(run => run.first > 1)
+
+  if runs.size > 0 {
+    spec earlier = runs[..runs.size - 1]
+    spec last = runs[runs.size - 1]
+    first_runs_are_few(earlier)
+    prove every run in earlier { run.is_well_before(last) }
+    prove last.first > 1 or not earlier.map(run => run.replica).has(last.replica)
+    prove SpecSet.of(runs.map(run => run.replica))
+      == SpecSet.of(earlier.map(run => run.replica)).with_key(last.replica)
+  }
+}
+
+pub proof fn nothing_touches(runs: [Run], run: Run) {
+  require are_apart(runs), runs.has(run)
+
+  claim every other in runs {
+    not other.has(Tag { replica: run.replica, counter: run.first - 1 })
+  }
 }

@@ -126,7 +126,11 @@ pub fn AddWinsSet.restore(replica: Str, snapshot: Delta<Element>) -> AddWinsSet<
   restored
 }
 
-pub fn AddWinsSet.bookkeeping(self) -> Bookkeeping { @state.bookkeeping() }
+pub fn AddWinsSet.bookkeeping(self) -> Bookkeeping {
+  claim result.counts(@state)
+
+  @state.bookkeeping()
+}
 
 fn AddWinsSet.absorb(edit self, delta: Delta<Element>) {
   claim @state.is_merge_of(old @state, delta)
