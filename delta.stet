@@ -9,7 +9,7 @@ part plain
 import bytes { Bytes }
 import json { Json }
 import sorted { SortedMap }
-import ./seen { Run, Seen, Tag, first_runs_are_few, nothing_touches }
+import ./seen { Run, Seen, Tag, are_apart, first_runs_are_few, nothing_touches }
 
 // The effect of any number of edits, to a collection of Items.
 pub type Delta<Item: Equal + Copy + Owned> { live: SortedMap<Tag, Item>, seen: Seen }

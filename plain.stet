@@ -11,8 +11,12 @@ pub PlainDelta<Item: Bytes<For>> is Bytes
 // Returns the delta as plain data. Both lists are in order of tag, and the runs are as few as can
 // be, so the result doesn't depend on the order in which deltas were merged.
 pub fn Delta.to_plain(self) -> PlainDelta<Item> {
-  claim result.describes(self)
+  claim result.describes(self) and result.is_tidy()
+  claim every tag: Tag {
+    @has_seen(tag) == any run in result.seen { run.has(tag) }
+  }
 
+  proof @live.is_ascending_when_valid()
   added = @live.iter().map((tag, item) => Addition { tag, item })
   PlainDelta { added, seen: @seen.runs() }
 }
@@ -20,10 +24,7 @@ pub fn Delta.to_plain(self) -> PlainDelta<Item> {
 // Reads a delta from plain data. The lists may be in any order and have repeats, and `seen` needn't
 // mention the tags in `added`, since all of those have only one meaning.
 pub fn Delta.from_plain(plain: PlainDelta<Item>) -> Delta<Item> fails TagReused {
-  claim fails == any a in plain.added {
-    any b in plain.added { a.tag == b.tag and a.item != b.item }
-  }
-
+  claim fails == plain.reuses_a_tag()
   claim if succeeds { plain.describes(result) }
 
   var live = SortedMap<Tag, Item>.new(), seen = Seen.new()
@@ -51,9 +52,19 @@ pub fn Delta.from_plain(plain: PlainDelta<Item>) -> Delta<Item> fails TagReused 
 pub Delta<Item: Equal + Copy + Owned> is StandIn {
   rejection = "must not have one tag on two items"
 
-  fn stand_in(self) -> PlainDelta<Item> { @to_plain() }
+  fn stand_in(self) -> PlainDelta<Item> {
+    claim result.describes(self)
+
+    @to_plain()
+  }
 
   fn from_stand_in(take plain: PlainDelta<Item>) -> Delta<Item>? {
+    claim if result is some(delta) {
+      (old plain).describes(delta)
+    } else {
+      (old plain).reuses_a_tag()
+    }
+
     Delta.from_plain(plain) catch TagReused(_) { return none }
   }
 }
@@ -62,5 +73,18 @@ pub spec fn PlainDelta.describes<Item: Equal + Copy + Owned>(self, delta: Delta<
   (every addition in @added { delta.has_live(addition) }) and every tag: Tag {
     (delta.item_at(tag) is not none) == has_tag(@added, tag)
       and delta.has_seen(tag) == (has_tag(@added, tag) or any run in @seen { run.has(tag) })
+  }
+}
+
+pub spec fn PlainDelta.reuses_a_tag<Item: Equal>(self) -> Bool {
+  any a in @added {
+    any b in @added { a.tag == b.tag and a.item != b.item }
+  }
+}
+
+// Whether both lists are in order, with no tag added twice and no two runs that could be joined.
+pub spec fn PlainDelta.is_tidy(self) -> Bool {
+  are_apart(@seen) and every later in 0..@added.size {
+    every earlier in 0..later { @added[earlier].tag < @added[later].tag }
   }
 }

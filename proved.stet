@@ -4,6 +4,7 @@
 import ./index { is_ascending }
 import ./path_index { are_in_order }
 import ./replicated { AddWinsSet, Delta, Entry, MapDelta, NestedMap, Tag }
+import ./seen { fewest_runs_are_unique }
 
 type Words = AddWinsSet<Text>
 type Lists = NestedMap<Text, Text>
@@ -273,4 +274,20 @@ pub fn plain_form_reads_back(delta: MapDelta<Text, Text>) -> MapDelta<Text, Text
   claim succeeds and result.means_the_same_as(delta)
 
   Delta.from_plain(delta.to_plain())
+}
+
+// A plain form shows only which tags are seen and which are live, and nothing of how that came
+// about. So it keeps nothing for a removed item, and replicas that agree have the same snapshot.
+pub fn plain_form_has_no_history(one: MapDelta<Text, Text>, other: MapDelta<Text, Text>) -> Bool {
+  proved require one.means_the_same_as(other)
+
+  claim result
+
+  first = one.to_plain()
+  second = other.to_plain()
+  proof fewest_runs_are_unique(first.seen, second.seen)
+  prove every addition in first.added { second.added.has(addition) }
+  prove every addition in second.added { first.added.has(addition) }
+  proof same_members_sorted(first.added, second.added, (a, b) => a.tag < b.tag)
+  first == second
 }

@@ -1,5 +1,7 @@
 // Tags, and the compact record of those that have been seen, which stands in for tombstones.
 
+part proofs/seen
+
 import sorted { SortedMap }
 
 // Names one addition. Each replica counts its own additions, from 1.
@@ -143,30 +145,4 @@ fn Seen.take_neighbor(edit self, run: Run) -> Run? {
   found = Run { replica: run.replica, first: next.value, last: next.key.counter }
   _ = @starts.remove(Tag { replica: found.replica, counter: found.last })
   found
-}
-
-// Only one of a replica's runs can start at 1, so each of its others follows a gap.
-pub proof fn first_runs_are_few(runs: [Run]) {
-  require are_apart(runs)
-
-  claim runs.size
-    <= SpecSet.of(runs.map(run => run.replica)).size() + runs.count(run => run.first > 1)
-
-  if runs.size > 0 {
-    spec earlier = runs[..runs.size - 1]
-    spec last = runs[runs.size - 1]
-    first_runs_are_few(earlier)
-    prove every run in earlier { run.is_well_before(last) }
-    prove last.first > 1 or not earlier.map(run => run.replica).has(last.replica)
-    prove SpecSet.of(runs.map(run => run.replica))
-      == SpecSet.of(earlier.map(run => run.replica)).with_key(last.replica)
-  }
-}
-
-pub proof fn nothing_touches(runs: [Run], run: Run) {
-  require are_apart(runs), runs.has(run)
-
-  claim every other in runs {
-    not other.has(Tag { replica: run.replica, counter: run.first - 1 })
-  }
 }
