@@ -9,6 +9,7 @@ part plain
 import bytes { Bytes }
 import json { Json }
 import sorted { SortedMap }
+import ./room
 import ./seen { Run, Seen, Tag, are_apart, first_runs_are_few, nothing_touches }
 
 // The effect of any number of edits, to a collection of Items.
@@ -80,7 +81,7 @@ internal fn Delta.replacing(tags: [Tag], addition: Addition<Item>) -> Delta<Item
 
   var delta = Delta<Item>.removing(tags)
   delta.seen.add(run_of(addition.tag))
-  _ = delta.live.put(addition.tag, addition.item)
+  _ = room.put(edit delta.live, addition.tag, addition.item)
   delta
 }
 
@@ -202,7 +203,7 @@ fn put_each<Item: Equal + Copy + Owned>(
       }
     }
 
-    _ = live.put(addition.tag, addition.item)
+    _ = room.put(edit live, addition.tag, addition.item)
   }
 }
 

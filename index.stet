@@ -2,6 +2,7 @@
 
 import sorted { SortedMap }
 import ./delta { Changes, lists }
+import ./room
 import ./seen { Tag }
 
 // An element can have any number of tags, if its additions arrive long before their removals. So
@@ -35,7 +36,7 @@ pub fn Index.add(edit self, element: Element, tag: Tag) {
   }
 
   if not @has(element) { @size += 1 }
-  _ = @pairs.put((element, tag), ())
+  _ = room.put(edit @pairs, (element, tag), ())
   proof count_after_edit(old @pairs, @pairs, element)
 }
 

@@ -5,6 +5,7 @@ part proofs/path_index
 import sorted { Iter, SortedMap, has_entry, lt }
 import ./delta { Changes, lists }
 import ./index { Index, is_ascending }
+import ./room
 import ./seen { Tag }
 
 // An element, and the keys that lead to it from the top of a map.
@@ -61,7 +62,15 @@ fn PathIndex.add(edit self, entry: Entry<K, Element>, tag: Tag) {
     }
   }
 
-  @places.get_or_insert(entry.path, Index.new()).add(entry.element, tag)
+  proof @places.is_ascending_when_valid()
+  edit place = @places.get(entry.path) else {
+    var first = Index<Element>.new()
+    first.add(entry.element, tag)
+    _ = room.put(edit @places, entry.path, first)
+    return
+  }
+
+  place.add(entry.element, tag)
 }
 
 fn PathIndex.remove(edit self, entry: Entry<K, Element>, tag: Tag) {

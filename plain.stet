@@ -38,7 +38,8 @@ pub fn Delta.from_plain(plain: PlainDelta<Item>) -> Delta<Item> fails TagReused 
         and seen.covers(tag) == (listed.covers(tag) or has_tag(plain.added[..at], tag))
     }
 
-    if live.put(addition.tag, addition.item) is some(earlier) and earlier != addition.item {
+    if room.put(edit live, addition.tag, addition.item) is some(earlier)
+        and earlier != addition.item {
       fail TagReused { tag: addition.tag }
     }
 

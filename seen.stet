@@ -3,6 +3,7 @@
 part proofs/seen
 
 import sorted { SortedMap }
+import ./room
 
 // Names one addition. Each replica counts its own additions, from 1.
 pub data Tag { replica: Text, counter: Int }
@@ -113,7 +114,7 @@ pub fn Seen.add(edit self, run: Run) {
     }
   }
 
-  _ = @starts.put(Tag { replica: run.replica, counter: joined.last }, joined.first)
+  _ = room.put(edit @starts, Tag { replica: run.replica, counter: joined.last }, joined.first)
 }
 
 pub fn Seen.add_all(edit self, runs: [Run]) {

@@ -1,0 +1,95 @@
+// No call panics or hangs, whatever it's given and whatever the replica holds, short of a table
+// with 2^48 entries.
+
+part of proved
+
+import bytes
+import json
+import /room { table_is_full }
+
+// Each law makes one call of a case, so that no call is only covered after another has succeeded.
+pub type Call<Item: Equal + Copy + Owned> =
+  | apply_json(Text)
+  | apply_bytes(List<u8>)
+  | apply_plain(PlainDelta<Item>)
+  | apply(Delta<Item>)
+  | merge(Delta<Item>, Delta<Item>)
+  | restore(Text, Delta<Item>)
+  | write(Delta<Item>)
+
+pub fn sets_take_any_delta(edit set: Words, call: Call<Text>) {
+  claim never panics except [table_is_full]
+  claim terminates
+
+  match call {
+    :apply_json(text) => set.apply(json.decode<Delta<Text>>(text))
+    :apply_bytes(message) => set.apply(bytes.try_decode<Delta<Text>>(message) else return)
+    :apply_plain(plain) => set.apply(Delta.from_plain(plain))
+    :apply(delta) => set.apply(delta)
+    :merge(first, second) => {
+      var both = copy first
+      both.merge(second)
+    }
+    :restore(replica, snapshot) => set = Words.restore(replica, snapshot)
+    :write(delta) => _ = (delta.to_plain(), json.encode(delta), bytes.encode(delta))
+  }
+}
+
+pub fn maps_take_any_delta(edit map: Lists, call: Call<Entry<Text, Text>>) {
+  claim never panics except [table_is_full]
+  claim terminates
+
+  match call {
+    :apply_json(text) => map.apply(json.decode<MapDelta<Text, Text>>(text))
+    :apply_bytes(message) => map.apply(bytes.try_decode<MapDelta<Text, Text>>(message) else return)
+    :apply_plain(plain) => map.apply(Delta.from_plain(plain))
+    :apply(delta) => map.apply(delta)
+    :merge(first, second) => {
+      var both = copy first
+      both.merge(second)
+    }
+    :restore(replica, snapshot) => map = Lists.restore(replica, snapshot)
+    :write(delta) => _ = (delta.to_plain(), json.encode(delta), bytes.encode(delta))
+  }
+}
+
+pub type SetEdit = add(Text) | remove(Text) | clear
+
+pub fn edit_set(edit set: Words, change: SetEdit) -> Delta<Text> {
+  claim never panics except [table_is_full]
+  claim terminates
+
+  match change {
+    :add(element) => set.add(element)
+    :remove(element) => set.remove(element)
+    :clear => set.clear()
+  }
+}
+
+pub type MapEdit =
+  | add(List<Text>, Text)
+  | put(List<Text>, Text)
+  | remove(List<Text>, Text)
+  | remove_key(List<Text>)
+
+pub fn edit_map(edit map: Lists, change: MapEdit) -> MapDelta<Text, Text> {
+  claim never panics except [table_is_full]
+  claim terminates
+
+  match change {
+    :add(path, element) => map.add(path, element)
+    :put(path, element) => map.put(path, element)
+    :remove(path, element) => map.remove(path, element)
+    :remove_key(path) => map.remove_key(path)
+  }
+}
+
+pub fn reads_return(set: Words, map: Lists, path: List<Text>, element: Text) {
+  claim never panics
+  claim terminates
+
+  _ = (set.has(element), set.elements(), set.size(), set.is_empty(), set.snapshot())
+  _ = (map.has(path, element), map.has_key(path), map.is_empty(), map.snapshot())
+  _ = (map.elements(path), map.keys(path), map.entries(path))
+  _ = (set.bookkeeping(), map.bookkeeping())
+}
