@@ -1,11 +1,13 @@
 // The laws that span several calls. Each is a function that makes those calls, with a claim about
 // the outcome. This file is only here for its proofs, and the package's users can't import it.
 
-part laws/panics
+part laws/group, laws/network, laws/panics, laws/replica
 
 import ./index { is_ascending }
 import ./path_index { are_in_order }
-import ./replicated { AddWinsSet, Delta, Entry, MapDelta, NestedMap, PlainDelta, Tag }
+import ./replicated {
+  AddWinsSet, CounterExhausted, Delta, Entry, MapDelta, NestedMap, PlainDelta, Tag, TagReused,
+}
 import ./seen { fewest_runs_are_unique }
 
 type Words = AddWinsSet<Text>

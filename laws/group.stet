@@ -1,0 +1,185 @@
+// Any number of replicas with different identities, which take any steps in any order. A Group's
+// claims hold when it's new and after each step, and they give the other laws what those assume.
+
+part of proved
+
+// Any delta in `sent` may be delivered to anyone, at any time and any number of times, or never.
+pub type Group<R: Replica> { members: List<R>, sent: List<Delta<R.Item>> }
+  claim is_sound(@sent)
+  claim every member in @members { is_in_step(member.name(), member.state(), @sent) }
+  claim every a in 0..@members.size {
+    every b in 0..@members.size { a == b or @members[a].name() != @members[b].name() }
+  }
+  claim every tag: Tag {
+    if was_sent(tag, @sent) { @has_member(tag.replica) }
+  }
+
+spec fn Group.has_member(self, name: Str) -> Bool {
+  any at in 0..@members.size { @members[at].name() == name }
+}
+
+// Each Int is a position in `members` or in `sent`. A save is any delta, such as a snapshot, or an
+// old snapshot that's merged with a log of later deltas.
+pub type Step<Edit> =
+  | join(Text)
+  | join_from(Text, Int)
+  | restart(Int, Int)
+  | make(Int, Edit)
+  | deliver(Int, Int)
+  | send_snapshot(Int)
+  | send_merged(Int, Int)
+  | send_through_plain_form(Int)
+
+// This is all that's asked of the package's user. An identity is new, and a replica only keeps its
+// identity across a restart if the save has all of its own tags.
+spec fn Group.allows(self, step: Step<R.Edit>) -> Bool {
+  match step {
+    :join(name) | :join_from(name, _) => not @has_member(name)
+    :restart(who, save) => 0 <= who < @members.size
+      and 0 <= save < @sent.size
+      and is_up_to_date(@members[who].name(), @sent[save], @members[who].state())
+    else => true
+  }
+}
+
+pub fn new_groups() -> (Group<SetReplica>, Group<MapReplica>) {
+  (Group { members: [], sent: [] }, Group { members: [], sent: [] })
+}
+
+pub fn sets_never_reuse_a_tag(edit group: Group<SetReplica>, step: Step<SetEdit>) {
+  proved require group.allows(step)
+
+  claim never fails TagReused
+
+  group.perform(step)
+}
+
+pub fn maps_never_reuse_a_tag(edit group: Group<MapReplica>, step: Step<MapEdit>) {
+  proved require group.allows(step)
+
+  claim never fails TagReused
+
+  group.perform(step)
+}
+
+fn Group.perform(edit self, step: Step<R.Edit>) {
+  proved require @allows(step)
+
+  match step {
+    :join(name) => @join(name)
+    :join_from(name, save) => @join_from(name, save)
+    :restart(who, save) => @restart(who, save)
+    :make(who, change) => @make(who, change)
+    :deliver(who, which) => @deliver(who, which)
+    :send_snapshot(who) => @send_snapshot(who)
+    :send_merged(first, second) => @send_merged(first, second)
+    :send_through_plain_form(which) => @send_through_plain_form(which)
+  }
+}
+
+fn Group.join(edit self, name: Str) {
+  proved require not @has_member(name)
+
+  member = R.start(name)
+  prove is_in_step(name, member.state(), @sent)
+  @members.push(member)
+}
+
+fn Group.join_from(edit self, name: Str, save: Int) {
+  require 0 <= save < @sent.size
+  proved require not @has_member(name)
+
+  member = R.restore(name, @sent[save])
+  proof restored_is_in_step(name, member.state(), @sent[save], @sent)
+  @members.push(member)
+}
+
+fn Group.restart(edit self, who: Int, save: Int) {
+  require 0 <= who < @members.size, 0 <= save < @sent.size
+  proved require is_up_to_date(@members[who].name(), @sent[save], @members[who].state())
+
+  prove knows_own_tags(@members[who].name(), @sent[save], @sent)
+  @members[who].restart(@sent[save])
+  proof restored_is_in_step(@members[who].name(), @members[who].state(), @sent[save], @sent)
+}
+
+fn Group.make(edit self, who: Int, change: R.Edit) fails CounterExhausted {
+  require 0 <= who < @members.size
+
+  // No addition ever gets a tag that has been used.
+  claim if succeeds {
+    @sent.size == old @sent.size + 1 and every tag: Tag {
+      if @sent[@sent.size - 1].item_at(tag) is not none { not was_sent(tag, old @sent) }
+    }
+  }
+
+  spec name = @members[who].name()
+  spec before = @members[who].state()
+  delta = @members[who].make(change)
+  proof edit_is_sound(name, before, delta, @members[who].state(), @sent)
+  prove every at in 0..@members.size {
+    is_in_step(@members[at].name(), @members[at].state(), @sent + [delta])
+  } by {
+    if at != who {
+      more_was_sent(@members[at].name(), @members[at].state(), delta, @sent)
+    }
+  }
+
+  @sent.push(delta)
+}
+
+fn Group.deliver(edit self, who: Int, which: Int) fails TagReused {
+  require 0 <= who < @members.size, 0 <= which < @sent.size
+
+  claim succeeds
+
+  spec before = @members[who].state()
+  proof sent_is_drawn(@sent[which], @sent)
+  proof nothing_conflicts(before, @sent[which], @sent)
+  @members[who].apply(@sent[which])
+  proof merge_is_drawn(@members[who].state(), before, @sent[which], @sent)
+}
+
+fn Group.send_snapshot(edit self, who: Int) {
+  require 0 <= who < @members.size
+
+  @relay(@members[who].snapshot())
+}
+
+fn Group.send_merged(edit self, first: Int, second: Int) fails TagReused {
+  require 0 <= first < @sent.size, 0 <= second < @sent.size
+
+  claim succeeds
+
+  proof {
+    sent_is_drawn(@sent[first], @sent)
+    sent_is_drawn(@sent[second], @sent)
+    nothing_conflicts(@sent[first], @sent[second], @sent)
+  }
+
+  var both = copy @sent[first]
+  both.merge(@sent[second])
+  proof merge_is_drawn(both, @sent[first], @sent[second], @sent)
+  @relay(both)
+}
+
+fn Group.send_through_plain_form(edit self, which: Int) fails TagReused {
+  require 0 <= which < @sent.size
+
+  claim succeeds
+
+  read_back = Delta.from_plain(@sent[which].to_plain())
+  prove read_back.means_the_same_as(@sent[which])
+  @relay(read_back)
+}
+
+fn Group.relay(edit self, delta: Delta<R.Item>) {
+  proved require is_drawn_from(delta, @sent)
+
+  proof relay_is_sound(delta, @sent)
+  prove every member in @members { is_in_step(member.name(), member.state(), @sent + [delta]) } by {
+    more_was_sent(member.name(), member.state(), delta, @sent)
+  }
+
+  @sent.push(delta)
+}

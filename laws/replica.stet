@@ -1,0 +1,65 @@
+// Lets one proof about groups cover both sets and maps. Each member just makes the real call.
+
+part of proved
+
+pub trait Replica: Owned {
+  type Item: Equal + Copy + Owned
+  type Edit
+
+  spec name(self) -> Text
+  spec state(self) -> Delta<Self.Item>
+
+  start(name: Str) -> Self
+  restore(name: Str, snapshot: Delta<Self.Item>) -> Self
+  restart(edit self, snapshot: Delta<Self.Item>)
+  snapshot(self) -> Delta<Self.Item>
+  make(edit self, change: Self.Edit) -> Delta<Self.Item> fails CounterExhausted
+  apply(edit self, delta: Delta<Self.Item>) fails TagReused
+}
+
+pub type SetReplica { set: Words }
+
+pub SetReplica is Replica {
+  spec fn name(self) -> Text { @set.replica }
+  spec fn state(self) -> Delta<Text> { @set.snapshot() }
+
+  fn start(name: Str) -> SetReplica { SetReplica { set: Words.new(name) } }
+
+  fn restore(name: Str, snapshot: Delta<Text>) -> SetReplica {
+    SetReplica { set: Words.restore(name, snapshot) }
+  }
+
+  fn restart(edit self, snapshot: Delta<Text>) { @set = Words.restore(@set.replica, snapshot) }
+  fn snapshot(self) -> Delta<Text> { @set.snapshot() }
+
+  fn make(edit self, change: SetEdit) -> Delta<Text> fails CounterExhausted {
+    edit_set(edit @set, change)
+  }
+
+  fn apply(edit self, delta: Delta<Text>) fails TagReused { @set.apply(delta) }
+}
+
+pub type MapReplica { map: Lists }
+
+pub MapReplica is Replica {
+  spec fn name(self) -> Text { @map.replica }
+  spec fn state(self) -> MapDelta<Text, Text> { @map.snapshot() }
+
+  fn start(name: Str) -> MapReplica { MapReplica { map: Lists.new(name) } }
+
+  fn restore(name: Str, snapshot: MapDelta<Text, Text>) -> MapReplica {
+    MapReplica { map: Lists.restore(name, snapshot) }
+  }
+
+  fn restart(edit self, snapshot: MapDelta<Text, Text>) {
+    @map = Lists.restore(@map.replica, snapshot)
+  }
+
+  fn snapshot(self) -> MapDelta<Text, Text> { @map.snapshot() }
+
+  fn make(edit self, change: MapEdit) -> MapDelta<Text, Text> fails CounterExhausted {
+    edit_map(edit @map, change)
+  }
+
+  fn apply(edit self, delta: MapDelta<Text, Text>) fails TagReused { @map.apply(delta) }
+}
