@@ -1,7 +1,7 @@
 // The laws that span several calls. Each is a function that makes those calls, with a claim about
 // the outcome. This file is only here for its proofs, and the package's users can't import it.
 
-part laws/group, laws/network, laws/panics, laws/replica
+part laws/group, laws/network, laws/panics, laws/replica, laws/settling
 
 import ./index { is_ascending }
 import ./path_index { are_in_order }
