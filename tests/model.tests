@@ -1,13 +1,58 @@
 // Runs three replicas on an unreliable network, beside a model that keeps every tombstone.
 
-import json
+import json { Json }
 import random
 import replicated { AddWinsSet, Bookkeeping, Delta, Entry, MapDelta, NestedMap }
 
-// There are few of each, so that edits often meet.
 type Who = Int where 0 <= it <= 2
-type Bit = Int where 0 <= it <= 1
-type Keys = List<Bit> where it.size <= 3
+type Keys = List<u8> where it.size <= 3
+
+// The model knows each replica, key and element by its position in these lists, the last two of
+// which ascend. Edits only use the first `spread` of each, so that they often meet.
+data Names<K, Element> { replicas: List<Text>, keys: List<K>, elements: List<Element>, spread: Int }
+
+fn Names.path<K: Copy + Owned, Element>(self, path: [Int]) -> List<K> {
+  path.map(key => @keys[key])
+}
+
+fn Names.model_entry(self, keys: Keys, element: u8) -> Entry<Int, Int> {
+  Entry { path: keys.map(key => Int(key) % @spread), element: Int(element) % @spread }
+}
+
+fn bits() -> Names<Int, Int> {
+  Names { replicas: ["r0", "r1", "r2"], keys: [0, 1, 2], elements: [0, 1, 2], spread: 2 }
+}
+
+// Nothing is proved for a user's own record, so the tests use one.
+data Product is Json { name: Text, grams: Int }
+Product is Ordered
+
+// These are empty, or prefixes of each other, or at the ends of their ranges.
+fn awkward() -> Names<Text, Product> {
+  Names {
+    replicas: ["a", "", "a\u{0}"],
+    keys: ["", "a", "a/", "ab", "é", "\u{10FFFF}"],
+    elements: [
+      Product { name: "", grams: Int.min_value() },
+      Product { name: "", grams: -1 },
+      Product { name: "", grams: Int.max_value() },
+      Product { name: "Z", grams: 10 },
+      Product { name: "a", grams: 9 },
+      Product { name: "a", grams: 10 },
+    ],
+    spread: 5,
+  }
+}
+
+// Makes up for any repeats or shortage in generated values with awkward ones.
+fn names_from(replicas: [Text], keys: [Text], elements: [Product]) -> Names<Text, Product> {
+  Names {
+    replicas: Set.of(replicas + awkward().replicas).keys().first_items(3),
+    keys: Set.of(keys + awkward().keys).keys().first_items(4).sorted(),
+    elements: Set.of(elements + awkward().elements).keys().first_items(4).sorted(),
+    spread: 3,
+  }
+}
 
 // An addition is named by its replica, and by how many that replica had made.
 type Id = (Int, Int)
@@ -65,9 +110,9 @@ fn is_under(entry: Entry<Int, Int>, path: [Int]) -> Bool {
 
 // A u8 picks one of the messages so far. It stays on the network, and so may be delivered again.
 type Step =
-  | add(Keys, Bit)
-  | put(Keys, Bit)
-  | remove(Keys, Bit)
+  | add(Keys, u8)
+  | put(Keys, u8)
+  | remove(Keys, u8)
   | remove_key(Keys)
   | receive(u8)
   | merge(u8, u8)
@@ -76,39 +121,42 @@ type Step =
 
 fn pick(choice: u8, count: Int) -> Int { count - 1 - Int(choice) % count }
 
-fn entry_at(keys: Keys, element: Int) -> Entry<Int, Int> {
-  Entry { path: keys.map(key => Int(key)), element }
-}
-
-fn check_map(steps: [(Who, Step)], seed: u64) {
-  var maps = List.filled_by(3, who => NestedMap<Int, Int>.new("r{who}"))
+fn check_map<K: Key + Ordered + Copy + Owned + Json, Element: Key + Ordered + Copy + Owned + Json>(
+  names: Names<K, Element>,
+  steps: [(Who, Step)],
+  seed: u64,
+) {
+  var maps = List.filled_by(3, who => NestedMap<K, Element>.new(names.replicas[who]))
   var models = List.filled(3, History {})
-  var network = [(MapDelta<Int, Int>.new(), History {})].list()
+  var network = [(MapDelta<K, Element>.new(), History {})].list()
   for (who, step) in steps {
     edit map = maps[who]
     edit model = models[who]
     match step {
       :add(keys, element) => {
-        entry = entry_at(keys, element)
-        network.push((map.add(entry.path, element), model.change(who, e => e == entry, entry)))
+        entry = names.model_entry(keys, element)
+        delta = map.add(names.path(entry.path), names.elements[entry.element])
+        network.push((delta, model.change(who, e => e == entry, entry)))
       }
       :put(keys, element) => {
-        entry = entry_at(keys, element)
-        network.push(
-          (map.put(entry.path, element), model.change(who, e => is_under(e, entry.path), entry))
-        )
+        entry = names.model_entry(keys, element)
+        delta = map.put(names.path(entry.path), names.elements[entry.element])
+        network.push((delta, model.change(who, e => is_under(e, entry.path), entry)))
       }
       :remove(keys, element) => {
-        entry = entry_at(keys, element)
-        network.push((map.remove(entry.path, element), model.change(who, e => e == entry, none)))
+        entry = names.model_entry(keys, element)
+        delta = map.remove(names.path(entry.path), names.elements[entry.element])
+        network.push((delta, model.change(who, e => e == entry, none)))
       }
       :remove_key(keys) => {
-        path = keys.map(key => Int(key))
-        network.push((map.remove_key(path), model.change(who, e => is_under(e, path), none)))
+        path = names.model_entry(keys, 0).path
+        network.push(
+          (map.remove_key(names.path(path)), model.change(who, e => is_under(e, path), none))
+        )
       }
       :receive(choice) => {
         (delta, history) = network[pick(choice, network.size)]
-        map.apply(json.decode<MapDelta<Int, Int>>(json.encode(delta)))
+        map.apply(json.decode<MapDelta<K, Element>>(json.encode(delta)))
         model.learn(history)
       }
       :merge(first, second) => {
@@ -119,10 +167,10 @@ fn check_map(steps: [(Who, Step)], seed: u64) {
         network.push(both)
       }
       :send_snapshot => network.push((map.snapshot(), model))
-      :restart => map = NestedMap.restore("r{who}", map.snapshot())
+      :restart => map = NestedMap.restore(names.replicas[who], map.snapshot())
     }
 
-    expect_map_agrees(map, model)
+    expect_map_agrees(names, map, model)
   }
 
   // In the end each replica gets every message, in an order of its own.
@@ -131,7 +179,7 @@ fn check_map(steps: [(Who, Step)], seed: u64) {
   for edit map in maps {
     rng.shuffle(edit network)
     for (delta, _) in network { map.apply(delta) }
-    expect_map_agrees(map, everything)
+    expect_map_agrees(names, map, everything)
     expect map.bookkeeping().gaps == 0
   }
 
@@ -140,33 +188,57 @@ fn check_map(steps: [(Who, Step)], seed: u64) {
 
 const probes: List<List<Int>> = [[], [0], [1], [0, 0], [0, 1], [1, 0], [1, 1], [0, 1, 0], [2]]
 
-fn expect_map_agrees(map: NestedMap<Int, Int>, model: History) {
+fn expect_map_agrees<K: Key + Ordered + Copy + Owned + Json, Element: Key + Ordered + Copy + Owned + Json>(
+  names: Names<K, Element>,
+  map: NestedMap<K, Element>,
+  model: History,
+) {
   contents = model.contents()
   expect map.bookkeeping() == model.bookkeeping()
   expect map.is_empty() == contents.is_empty()
   for path in probes {
     under = contents.filter(entry => is_under(entry, path))
     elements = under.filter(entry => entry.path == path).map(entry => entry.element)
-    keys = [0, 1].filter(key => under.any(entry => is_under(entry, path + [key])))
-    expect map.entries(path) == under and map.has_key(path) == not under.is_empty()
-    expect map.elements(path) == elements and map.has(path, 1) == elements.has(1)
-    expect map.keys(path) == keys
+    real_path = names.path(path)
+    expect map.entries(real_path)
+      == under.map(e => Entry { path: names.path(e.path), element: names.elements[e.element] })
+    expect map.has_key(real_path) == not under.is_empty()
+    expect map.elements(real_path) == elements.map(element => names.elements[element])
+    for at, element in names.elements { expect map.has(real_path, element) == elements.has(at) }
+
+    var keys = List<K>()
+    for at, key in names.keys {
+      if under.any(entry => is_under(entry, path + [at])) { keys.push(key) }
+    }
+
+    expect map.keys(real_path) == keys
   }
 }
 
 // A set is modeled as the top of a map.
-type SetStep = add(Bit) | remove(Bit) | clear | receive(u8) | send_snapshot | restart
+type SetStep = add(u8) | remove(u8) | clear | receive(u8) | send_snapshot | restart
 
-test "sets agree with the model" (steps: List<(Who, SetStep)>) {
-  var sets = List.filled_by(3, who => AddWinsSet<Int>.new("r{who}"))
+fn check_set<K, Element: Key + Ordered + Copy + Owned + Json>(
+  names: Names<K, Element>,
+  steps: [(Who, SetStep)],
+) {
+  var sets = List.filled_by(3, who => AddWinsSet<Element>.new(names.replicas[who]))
   var models = List.filled(3, History {})
-  var network = [(Delta<Int>.new(), History {})].list()
+  var network = [(Delta<Element>.new(), History {})].list()
   for (who, step) in steps {
     edit set = sets[who]
     edit model = models[who]
     match step {
-      :add(n) => network.push((set.add(n), model.change(who, e => e.element == n, entry_at([], n))))
-      :remove(n) => network.push((set.remove(n), model.change(who, e => e.element == n, none)))
+      :add(element) => {
+        entry = names.model_entry([], element)
+        delta = set.add(names.elements[entry.element])
+        network.push((delta, model.change(who, e => e == entry, entry)))
+      }
+      :remove(element) => {
+        entry = names.model_entry([], element)
+        delta = set.remove(names.elements[entry.element])
+        network.push((delta, model.change(who, e => e == entry, none)))
+      }
       :clear => network.push((set.clear(), model.change(who, _ => true, none)))
       :receive(choice) => {
         (delta, history) = network[pick(choice, network.size)]
@@ -174,30 +246,51 @@ test "sets agree with the model" (steps: List<(Who, SetStep)>) {
         model.learn(history)
       }
       :send_snapshot => network.push((set.snapshot(), model))
-      :restart => set = AddWinsSet.restore("r{who}", set.snapshot())
+      :restart => set = AddWinsSet.restore(names.replicas[who], set.snapshot())
     }
 
-    elements = model.contents().map(entry => entry.element)
-    expect set.elements() == elements and set.has(1) == elements.has(1)
+    elements = model.contents().map(entry => names.elements[entry.element])
+    expect set.elements() == elements
+    for element in names.elements { expect set.has(element) == elements.has(element) }
     expect set.size() == elements.size and set.is_empty() == elements.is_empty()
     expect set.bookkeeping() == model.bookkeeping()
   }
 }
 
+test "sets agree with the model" (steps: List<(Who, SetStep)>) { check_set(bits(), steps) }
+
+test "sets agree with the model, whatever the identities and elements" (
+  replicas: List<Text>,
+  elements: List<Product>,
+  steps: List<(Who, SetStep)>,
+) {
+  check_set(names_from(replicas, [], elements), steps)
+  check_set(awkward(), steps)
+}
+
 test "maps agree with the model, and converge" (steps: List<(Who, Step)>, seed: u64) {
-  check_map(steps, seed)
+  check_map(bits(), steps, seed)
+}
+
+test "maps agree with the model, whatever the identities, keys and elements" (
+  replicas: List<Text>,
+  keys: List<Text>,
+  elements: List<Product>,
+  steps: List<(Who, Step)>,
+  seed: u64,
+) {
+  check_map(names_from(replicas, keys, elements), steps, seed)
 }
 
 // Generated lists are short, and mostly edits. These runs are long, and mostly deliveries.
-test "maps agree with the model over a long run" {
-  seed = each(u64(1), 2, 3)
+fn long_run(seed: u64, spread: Int) -> List<(Who, Step)> {
   var rng = random.new(seed), steps = List<(Who, Step)>()
   for _ in 0..400 {
-    keys: Keys = List.filled_by(rng.below(4), _ => Bit(rng.below(2)))
+    keys: Keys = List.filled_by(rng.below(4), _ => u8(rng.below(spread)))
     step: Step = match rng.below(20) {
-      0..=4 => :add(keys, rng.below(2))
-      5 => :put(keys, rng.below(2))
-      6 => :remove(keys, rng.below(2))
+      0..=4 => :add(keys, u8(rng.below(spread)))
+      5 => :put(keys, u8(rng.below(spread)))
+      6 => :remove(keys, u8(rng.below(spread)))
       7 => :remove_key(keys)
       8 => :merge(u8(rng.below(30)), u8(rng.below(256)))
       9 => if rng.below(2) == 0 { :send_snapshot } else { :restart }
@@ -207,5 +300,15 @@ test "maps agree with the model over a long run" {
     steps.push((rng.below(3), step))
   }
 
-  check_map(steps, seed)
+  steps
+}
+
+test "maps agree with the model over a long run" {
+  seed = each(u64(1), 2, 3)
+  check_map(bits(), long_run(seed, bits().spread), seed)
+}
+
+test "maps agree with the model over a long run with awkward names" {
+  seed = each(u64(1), 2, 3)
+  check_map(awkward(), long_run(seed, awkward().spread), seed)
 }
