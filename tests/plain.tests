@@ -1,6 +1,6 @@
 import bytes
 import json
-import replicated { AddWinsSet, Delta, MapDelta, NestedMap, PlainDelta }
+import replicated { AddWinsSet, Delta, Entry, MapDelta, NestedMap, PlainDelta, Run }
 
 fn read(text: Str) -> Delta<Text> { json.decode<Delta<Text>>(text) }
 
@@ -57,4 +57,51 @@ test "a run of every counter is applied without counting through it" {
 test "any plain delta that's accepted reads back the same" (plain: PlainDelta<Bool>) {
   delta = Delta.from_plain(plain) catch replicated.TagReused(_) { return }
   expect Delta.from_plain(delta.to_plain()).to_plain() == delta.to_plain()
+}
+
+// These needn't be deltas that any replica would make, and their counters go up to the largest Int.
+test "any two plain deltas apply in either order, or are refused in both" (
+  first: PlainDelta<Entry<Bool, Bool>>,
+  second: PlainDelta<Entry<Bool, Bool>>,
+) {
+  one = Delta.from_plain(first) catch replicated.TagReused(_) { return }
+  other = Delta.from_plain(second) catch replicated.TagReused(_) { return }
+  var ann = NestedMap.restore("ann", one), bo = NestedMap.restore("bo", other)
+  ann.apply(other) catch replicated.TagReused(_) {
+    expect bo.apply(one) fails replicated.TagReused { .. }
+    expect ann.snapshot().to_plain() == one.to_plain()
+    return
+  }
+
+  bo.apply(one)
+  expect ann.entries([]) == bo.entries([]) and ann.bookkeeping() == bo.bookkeeping()
+}
+
+test "a map's counter doesn't wrap around, and it can still remove" {
+  var ann = NestedMap<Text, Text>.new("ann")
+  _ = ann.add(["shop"], "milk")
+  last = Run { replica: "ann", first: 2, last: Int.max_value() }
+  ann.apply(Delta.from_plain(PlainDelta<Entry<Text, Text>> { added: [], seen: [last] }))
+  expect ann.add(["shop"], "tea") fails replicated.CounterExhausted {}
+  expect ann.put(["shop"], "tea") fails replicated.CounterExhausted {}
+  expect ann.elements(["shop"]) == ["milk"]
+  _ = ann.remove_key(["shop"])
+  expect ann.is_empty()
+}
+
+test "a delta's bytes are refused if they're cut short, and are safe to apply if they're altered" {
+  var ann = NestedMap<Text, Int>.new("ann")
+  _ = ann.put(["shop", "eggs"], 6)
+  message = bytes.encode(ann.put(["shop", "eggs"], 12))
+  for at in 0..message.size {
+    expect bytes.try_decode<MapDelta<Text, Int>>(message[..at]) is none
+    for byte in [u8(0), 1, 127, 128, 255] {
+      var altered = copy message, bo = NestedMap<Text, Int>.new("bo")
+      altered[at] = byte
+      if bytes.try_decode<MapDelta<Text, Int>>(altered) is some(delta) {
+        bo.apply(delta)
+        expect bo.snapshot().to_plain() == delta.to_plain()
+      }
+    }
+  }
 }
