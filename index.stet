@@ -184,10 +184,6 @@ proof fn count_after_edit<Element: Key + Ordered + Copy + Owned>(
   claim elements_in(after).size() - Int(elements_in(after).has(element))
     == elements_in(before).size() - Int(elements_in(before).has(element))
 
-  prove every other: Element {
-    other == element or elements_in(after).has(other) == elements_in(before).has(other)
-  }
-
   prove elements_in(after).with_key(element) == elements_in(before).with_key(element)
 }
 

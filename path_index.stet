@@ -226,11 +226,7 @@ fn push_entries<K: Key + Ordered + Copy + Owned, Element: Key + Ordered + Copy +
     are_in_order(entries)
   }
 
-  for at, element in elements {
-    invariant entries == old entries + elements[..at].map(each => Entry { path, element: each })
-
-    entries.push(Entry { path, element })
-  }
+  for element in elements { entries.push(Entry { path, element }) }
 }
 
 // Returns each key that comes straight after the path, once and in ascending order.

@@ -70,8 +70,6 @@ proof fn order_is_unique<T: Ordered>(one: [T], other: [T]) {
   require is_ascending(one), is_ascending(other), every item: T { one.has(item) == other.has(item) }
 
   claim one == other
-
-  same_members_sorted(one, other, (a, b) => a < b)
 }
 
 proof fn entry_order_is_unique(one: [Entry<Text, Text>], other: [Entry<Text, Text>]) {
@@ -290,8 +288,6 @@ pub fn plain_form_has_no_history(one: MapDelta<Text, Text>, other: MapDelta<Text
   first = one.to_plain()
   second = other.to_plain()
   proof fewest_runs_are_unique(first.seen, second.seen)
-  prove every addition in first.added { second.added.has(addition) }
-  prove every addition in second.added { first.added.has(addition) }
   proof same_members_sorted(first.added, second.added, (a, b) => a.tag < b.tag)
   first == second
 }

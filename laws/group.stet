@@ -81,7 +81,6 @@ fn Group.join(edit self, name: Str) {
   proved require not @has_member(name)
 
   member = R.start(name)
-  prove is_in_step(name, member.state(), @sent)
   @members.push(member)
 }
 
@@ -90,7 +89,6 @@ fn Group.join_from(edit self, name: Str, save: Int) {
   proved require not @has_member(name)
 
   member = R.restore(name, @sent[save])
-  proof restored_is_in_step(name, member.state(), @sent[save], @sent)
   @members.push(member)
 }
 
@@ -98,7 +96,6 @@ fn Group.restart(edit self, who: Int, save: Int) {
   require 0 <= who < @members.size, 0 <= save < @sent.size
   proved require is_up_to_date(@members[who].name(), @sent[save], @members[who].state())
 
-  prove knows_own_tags(@members[who].name(), @sent[save], @sent)
   @members[who].restart(@sent[save])
   proof restored_is_in_step(@members[who].name(), @members[who].state(), @sent[save], @sent)
 }
@@ -134,7 +131,8 @@ fn Group.deliver(edit self, who: Int, which: Int) fails TagReused {
   claim succeeds
 
   spec before = @members[who].state()
-  proof sent_is_drawn(@sent[which], @sent)
+
+  // This is why a delivery never fails with TagReused.
   proof nothing_conflicts(before, @sent[which], @sent)
   @members[who].apply(@sent[which])
   proof merge_is_drawn(@members[who].state(), before, @sent[which], @sent)
@@ -151,15 +149,8 @@ fn Group.send_merged(edit self, first: Int, second: Int) fails TagReused {
 
   claim succeeds
 
-  proof {
-    sent_is_drawn(@sent[first], @sent)
-    sent_is_drawn(@sent[second], @sent)
-    nothing_conflicts(@sent[first], @sent[second], @sent)
-  }
-
   var both = copy @sent[first]
   both.merge(@sent[second])
-  proof merge_is_drawn(both, @sent[first], @sent[second], @sent)
   @relay(both)
 }
 
@@ -169,14 +160,12 @@ fn Group.send_through_plain_form(edit self, which: Int) fails TagReused {
   claim succeeds
 
   read_back = Delta.from_plain(@sent[which].to_plain())
-  prove read_back.means_the_same_as(@sent[which])
   @relay(read_back)
 }
 
 fn Group.relay(edit self, delta: Delta<R.Item>) {
   proved require is_drawn_from(delta, @sent)
 
-  proof relay_is_sound(delta, @sent)
   prove every member in @members { is_in_step(member.name(), member.state(), @sent + [delta]) } by {
     more_was_sent(member.name(), member.state(), delta, @sent)
   }

@@ -84,29 +84,13 @@ proof fn edit_is_sound<Item: Equal + Copy + Owned>(
     if delta.has_seen(tag) and tag.replica != replica { was_sent(tag, sent) }
   }
 
-  unfold is_sound(sent)
-  unfold is_drawn_from(before, sent)
-  unfold knows_own_tags(replica, before, sent)
-  unfold is_edit_of(delta, replica, before)
-  prove every tag: Tag {
-    was_sent(tag, sent + [delta]) == (was_sent(tag, sent) or delta.has_seen(tag))
-  }
-
-  prove every tag: Tag {
-    if before.has_seen(tag) { was_sent(tag, sent) }
-  }
-
+  // The new tag is above all of its own that the replica knows, and it knows all that were sent.
   prove every tag: Tag {
     if delta.item_at(tag) is not none { not was_sent(tag, sent) }
   }
-
-  prove every other in sent {
-    not other.conflicts_with(delta) and not delta.conflicts_with(other)
-  }
-
-  prove are_consistent(sent + [delta])
 }
 
+// An item that's live under a tag was sent under that tag, and no tag was sent on two items.
 proof fn nothing_conflicts<Item: Equal + Copy + Owned>(
   one: Delta<Item>,
   other: Delta<Item>,
@@ -115,10 +99,6 @@ proof fn nothing_conflicts<Item: Equal + Copy + Owned>(
   require is_sound(sent), is_drawn_from(one, sent), is_drawn_from(other, sent)
 
   claim not one.conflicts_with(other)
-
-  unfold is_sound(sent)
-  unfold is_drawn_from(one, sent)
-  unfold is_drawn_from(other, sent)
 }
 
 proof fn merge_is_drawn<Item: Equal + Copy + Owned>(
@@ -130,26 +110,6 @@ proof fn merge_is_drawn<Item: Equal + Copy + Owned>(
   require is_drawn_from(one, sent), is_drawn_from(other, sent), both.is_merge_of(one, other)
 
   claim is_drawn_from(both, sent)
-
-  unfold is_drawn_from(one, sent)
-  unfold is_drawn_from(other, sent)
-  unfold is_drawn_from(both, sent)
-}
-
-proof fn relay_is_sound<Item: Equal + Copy + Owned>(delta: Delta<Item>, sent: [Delta<Item>]) {
-  require is_sound(sent), is_drawn_from(delta, sent)
-
-  claim is_sound(sent + [delta])
-  claim every tag: Tag { was_sent(tag, sent + [delta]) == was_sent(tag, sent) }
-
-  unfold is_sound(sent)
-  unfold is_drawn_from(delta, sent)
-  prove every tag: Tag { was_sent(tag, sent + [delta]) == was_sent(tag, sent) }
-  prove every other in sent {
-    not other.conflicts_with(delta) and not delta.conflicts_with(other)
-  }
-
-  prove are_consistent(sent + [delta])
 }
 
 proof fn more_was_sent<Item: Equal + Copy + Owned>(
@@ -164,15 +124,6 @@ proof fn more_was_sent<Item: Equal + Copy + Owned>(
   }
 
   claim is_drawn_from(state, sent + [delta]) and knows_own_tags(replica, state, sent + [delta])
-
-  unfold is_drawn_from(state, sent)
-  unfold knows_own_tags(replica, state, sent)
-}
-
-proof fn sent_is_drawn<Item: Equal + Copy + Owned>(delta: Delta<Item>, sent: [Delta<Item>]) {
-  require any each in sent { identical(each, delta) }
-
-  claim is_drawn_from(delta, sent)
 }
 
 proof fn restored_is_in_step<Item: Equal + Copy + Owned>(

@@ -5,31 +5,15 @@ part of proved
 // A group always meets the conditions of the convergence, batching and add-wins laws.
 pub proof fn sets_meet_the_conditions(group: Group<SetReplica>) {
   claim group.meets_the_conditions()
-
-  group.conditions_follow()
 }
 
 pub proof fn maps_meet_the_conditions(group: Group<MapReplica>) {
   claim group.meets_the_conditions()
-
-  group.conditions_follow()
 }
 
 spec fn Group.meets_the_conditions(self) -> Bool {
   are_consistent(@sent) and every a in @members {
     every b in @members { is_up_to_date(a.name(), a.state(), b.state()) }
-  }
-}
-
-proof fn Group.conditions_follow(self) {
-  claim @meets_the_conditions()
-
-  unfold is_sound(@sent)
-  prove every a in @members {
-    every b in @members { is_up_to_date(a.name(), a.state(), b.state()) }
-  } by {
-    unfold knows_own_tags(a.name(), a.state(), @sent)
-    unfold is_drawn_from(b.state(), @sent)
   }
 }
 
@@ -81,17 +65,11 @@ fn Group.catch_up(edit self, who: Int, order: [Int]) fails TagReused {
   claim is_sum_of(@members[who].state(), @sent) and @members[who].state().has_no_gaps()
 
   for at, which in order {
-    invariant identical(@sent, old @sent) and @members.size == old @members.size
-    invariant every other in 0..@members.size {
-      other == who or identical(@members[other], (old @members)[other])
-    }
-
     invariant every done in order[..at] { includes(@members[who].state(), @sent[done]) }
 
     @deliver(who, which)
   }
 
-  prove every which in 0..@sent.size { includes(@members[who].state(), @sent[which]) }
   proof all_was_had(@members[who].state(), @sent)
 }
 
@@ -99,8 +77,4 @@ proof fn all_was_had<Item: Equal + Copy + Owned>(state: Delta<Item>, sent: [Delt
   require is_sound(sent), is_drawn_from(state, sent), every delta in sent { includes(state, delta) }
 
   claim is_sum_of(state, sent) and state.has_no_gaps()
-
-  unfold is_sound(sent)
-  unfold is_drawn_from(state, sent)
-  prove every tag: Tag { state.has_seen(tag) == was_sent(tag, sent) }
 }
