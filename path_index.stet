@@ -82,6 +82,9 @@ fn PathIndex.remove(edit self, entry: Entry<K, Element>, tag: Tag) {
 
   edit place = @places.get(entry.path) else return
   place.remove(entry.element, tag)
+
+  // Without this step, the proof for Int keys needs a long search.
+  prove @places.is_valid() by { (old @places).is_ascending_when_valid() }
   if place.is_empty() { _ = @places.remove(entry.path) }
 }
 
