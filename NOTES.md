@@ -15,10 +15,13 @@
 3. A removal takes away just the additions that the remover had seen. One that it hadn't seen
    survives, even beneath a removed key.
 4. What was removed doesn't come back when an old delta arrives late or again.
-5. A replica never gives two additions the same tag, even after it's saved and restored.
+5. A replica never gives two additions the same tag, even after it's saved and restored, and
+   never skips a counter. So it can't be copied.
 6. Nothing is kept for a removed item. Bookkeeping is the live tags, and a run of counters for each
    replica and each gap, and a gap closes when the missing deltas arrive.
 7. A delta means the same after a trip through its plain form.
+8. Nothing that arrives as a delta can make a replica panic or hang.
+9. A small edit or delta stays quick, however large the replica is.
 
 ## Other rules that a user would notice
 - Adding an element that's already there is an edit. It replaces the additions of it that the replica

@@ -87,23 +87,53 @@ it back. The json and bytes modules use that form for you, if they can write you
 A tag that's in `seen` and not in `added` has been removed. A set's `item` is just the element.
 
 ## What's proved
-These hold for calls that return. The code is generic, and each proof is checked for keys and
-elements of Text or of Int. The first two are about deltas that never put one tag on two items. The
-laws that span several calls are in proved.stet.
-- Replicas that are given the same deltas have the same elements at each path, whatever the order
-  and repeats. An edit does to its own replica just what applying its delta would.
+The laws that span several calls are in proved.stet and laws/, and are proved for keys and elements
+of Text. Each function's own claims are proved for Text or for Int. Other types are only tested.
+
+Take any number of replicas that keep to "What you bring", and that edit, deliver, merge, send
+snapshots and are restored in any order, with deltas repeated or lost.
+- No call fails with `TagReused`. No two additions get the same tag, and no counter is skipped.
+- Replicas that have had every delta hold the same state, and have no gaps.
+- Their deltas never put one tag on two items, which the next two laws ask for.
+
+Of deltas and edits:
+- New replicas that are given the same deltas, whatever the order and repeats, give the same answers
+  to `has`, `elements`, `size`, `has_key`, `keys`, `entries` and `is_empty`. An edit does to its own
+  replica just what applying its delta would.
 - Merging deltas first leaves the same state as applying them one by one.
 - A removal's delta names exactly the live additions of that element, or at and beneath that key,
   that the remover had seen. A concurrent addition survives on both replicas.
 - A removed addition stays removed, whatever is applied later.
-- An addition gets a tag of its replica's own that the replica hasn't seen, and a restored replica
-  has seen all that its snapshot had.
-- The record of tags seen never has two runs that overlap or touch, so only a missing tag can split
-  a run. No path is kept without an element.
-- A delta means the same after `to_plain` and `from_plain`.
+- A delta means the same after `to_plain` and `from_plain`, and a restored replica has exactly its
+  snapshot's state.
+
+Of reading a replica:
+- `has`, `elements`, `has_key`, `keys`, `entries` and `is_empty` show exactly what's live. Each
+  listing is in ascending order with no repeats, and `size` is the length of `elements`.
+- A plain form depends only on which tags are seen and which are live. Its runs never overlap or
+  touch, so only a missing tag can split one. No path is kept without an element.
+- `bookkeeping` counts the live tags exactly, and reports no gaps just when there are none. There
+  are never more runs than its replicas and gaps together.
+
+Of bad input:
+- Reading any JSON, bytes or plain data as a delta can't panic or loop forever. Nor can applying,
+  merging, writing or restoring from any delta, or any edit or read of a replica. That leaves out
+  running out of memory, and a table of 2^48 entries.
+
+A whole-project `stet prove` prints "Not proved, since this program doesn't build their code" for
+some proof steps. Those are in functions that the demo or a script doesn't call, and the note is
+about that program alone. They're proved with the laws, as `stet prove proved.stet` shows.
+
+## What's checked at run time
+Plain data is checked as it's read, for counters below 1 and runs that end before they start. Each
+`from_plain`, `merge` and `apply` checks for one tag on two items. Nothing checks that an identity
+is new, that a save is up to date or that a peer is honest, and the first three laws assume that.
 
 ## What's only tested
-`keys`, `has_key`, `entries`, `size`, `is_empty`, `bookkeeping` and the order of every listing are
-compared with a model that keeps its tombstones. The JSON and binary encodings have example tests.
-test/scale.stet runs large replicas and prints the times. Nothing is proved about time, or that
-calls never panic.
+- Keys and elements of other types, such as a record, and the exact numbers of replicas and gaps in
+  `bookkeeping`. Three replicas are compared with a model that keeps its tombstones.
+- That JSON and bytes carry a plain form unchanged.
+- That the compiler refuses to copy a replica, or to change its identity (test/misuse.sh).
+- Time. test/small_calls.stet fails if a small edit, delta or read takes over 10 times as long in a
+  replica that's 200 times as large. test/scale.stet checks the answers after large and badly
+  ordered deliveries, and only prints their times. Nothing measures memory in bytes.

@@ -1,5 +1,6 @@
 // The laws that span several calls. Each is a function that makes those calls, with a claim about
 // the outcome. This file is only here for its proofs, and the package's users can't import it.
+// Its parts in laws/ are about whole groups of replicas, and about panics.
 
 part laws/group, laws/network, laws/panics, laws/replica, laws/settling
 
