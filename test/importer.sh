@@ -1,8 +1,11 @@
 #!/bin/sh
-# Checks that a program which imports the package can prove a claim of its own. That proves the
-# package's claims over again, at the program's types, so proving the package alone doesn't show it.
+# Checks that a program which imports the package can prove claims of its own about every call. That
+# proves the package's claims over again, at the program's types, so proving the package alone
+# doesn't show it. Two arguments choose other types of key and element.
 set -e
 
+key=${1:-Text}
+element=${2:-Int}
 package=$PWD
 work=$(mktemp -d)
 trap 'rm -rf "$work"' EXIT
@@ -14,15 +17,62 @@ stet new "$work/app" tool empty > /dev/null
 cd "$work/app"
 stet add "$package" you/replicated > /dev/null
 cat > src/main.stet <<END
-import you/replicated { NestedMap }
+import you/replicated { AddWinsSet, Delta, MapDelta, NestedMap }
 
-pub fn enroll(edit groups: NestedMap<Text, Int>, path: List<Text>, member: Int) {
-  claim if succeeds { groups.has(path, member) }
+pub data Product { name: Text, grams: Int }
+Product is Ordered
 
-  _ = groups.add(path, member)
+type K = $key
+type Element = $element
+
+pub fn use_set(edit set: AddWinsSet<Element>, element: Element, delta: Delta<Element>) {
+  claim if succeeds { set.has(element) and set.elements().has(element) }
+  claim if succeeds { set.size() > 0 and not set.is_empty() }
+  claim set.bookkeeping().counts(set.snapshot())
+
+  var batch = set.snapshot()
+  batch.merge(delta)
+  set = AddWinsSet.restore("ann", batch)
+  set.apply(delta)
+  _ = set.remove(element)
+  _ = set.clear()
+  _ = set.add(element)
+}
+
+pub fn use_map(
+  edit map: NestedMap<K, Element>,
+  path: List<K>,
+  element: Element,
+  delta: MapDelta<K, Element>,
+) {
+  claim if succeeds { map.has(path, element) and map.elements(path).has(element) }
+  claim if succeeds { map.has_key(path) and not map.is_empty() }
+  claim map.bookkeeping().counts(map.snapshot())
+  claim every key: K {
+    map.keys(path).has(key) == any entry in map.entries(path) { entry.is_under_key(path, key) }
+  }
+
+  var batch = map.snapshot()
+  batch.merge(delta)
+  map = NestedMap.restore("ann", batch)
+  map.apply(delta)
+  _ = map.remove(path, element)
+  _ = map.remove_key(path)
+  _ = map.put(path, element)
+  _ = map.add(path, element)
+}
+
+pub fn relay(
+  of_set: Delta<Element>,
+  of_map: MapDelta<K, Element>,
+) -> (Delta<Element>, MapDelta<K, Element>) {
+  claim succeeds and result.0.means_the_same_as(of_set) and result.1.means_the_same_as(of_map)
+
+  (Delta.from_plain(of_set.to_plain()), Delta.from_plain(of_map.to_plain()))
 }
 
 fn main() {}
 END
 
-stet prove --thorough
+# Without --thorough, so that this fails before an importer's release would.
+stet prove --time-limit none
