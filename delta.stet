@@ -4,11 +4,11 @@
 // To a delta, each tag is unseen, live or removed, and a merge only moves it forward in that order.
 // A removed tag is one that's seen and isn't live, so it takes no room of its own.
 
-part plain
+part plain, proofs/delta
 
 import bytes { Bytes }
 import json { Json }
-import sorted { SortedMap }
+import sorted { Iter, SortedMap, has_entry }
 import ./room
 import ./seen { Run, Seen, Tag, are_apart, first_runs_are_few, nothing_touches }
 
@@ -136,11 +136,21 @@ pub fn Delta.merge(edit self, other: Delta<Item>) fails TagReused {
 internal fn Delta.check_agrees_with(self, other: Delta<Item>) fails TagReused {
   claim fails == @conflicts_with(other)
 
-  for entry in other.live.iter() {
+  spec all = other.live.entries()
+  proof entries_are_live(other.live)
+  for at, entry in other.live.iter() {
+    invariant identical(_rest.remaining(), all[at..])
+    invariant every done in 0..at { not @conflicts_at(all[done].key, other) }
+
+    prove identical(entry, all[at])
+    prove other.item_at(entry.key) == some(entry.value)
     if @live.get(entry.key) is some(own) and own != entry.value {
       fail TagReused { tag: entry.key }
     }
   }
+
+  prove every done in 0..all.size { not @conflicts_at(all[done].key, other) }
+  prove not @conflicts_with(other) by { @conflict_is_at_an_entry(other) }
 }
 
 // Merges a delta that's known to agree with this one. It only visits the tags that `other` has
@@ -228,7 +238,29 @@ fn Delta.additions_in(self, run: Run) -> List<Addition<Item>> {
 
   first = Tag { replica: run.replica, counter: run.first }
   last = Tag { replica: run.replica, counter: run.last }
-  @live.iter().at_least(first).at_most(last).map((tag, item) => Addition { tag, item })
+  within_run = @live.iter().at_least(first).at_most(last)
+  additions = additions_of(within_run)
+  prove every entry in within_run.entries() { run.has(entry.key) }
+  prove every entry in @live.entries() {
+    if run.has(entry.key) { has_entry(within_run.entries(), entry) }
+  }
+
+  proof additions_cover_run(@live, run, within_run.entries(), additions)
+  additions
+}
+
+// Returns an addition for each entry, in the same order.
+fn additions_of<Item: Equal + Copy + Owned>(entries: Iter<Tag, Item>) -> List<Addition<Item>> {
+  proved require entries.is_valid() and not entries.is_reversed()
+  proved require every entry in entries.entries() { entry.key.counter >= 1 }
+
+  spec all = entries.entries()
+
+  claim result.size == all.size and every at in 0..all.size {
+    result[at].tag == all[at].key and result[at].item == all[at].value
+  }
+
+  entries.map((tag, item) => Addition { tag, item })
 }
 
 // Returns the additions that are live in `other`, and haven't been seen here.
@@ -238,8 +270,11 @@ fn Delta.gained_from(self, other: Delta<Item>) -> List<Addition<Item>> {
     if other.item_at(tag) is not none and not @has_seen(tag) { has_tag(result, tag) }
   }
 
-  other.live.iter()
+  proof entries_are_live(other.live)
+  gained = other.live.iter()
     .filter_map((tag, item) => if @seen.has(tag) { none } else { Addition { tag, item } })
+  prove every entry in other.live.entries() { @has_seen(entry.key) or has_tag(gained, entry.key) }
+  gained
 }
 
 // The package's claims are written in these terms.

@@ -1,5 +1,7 @@
 // Finds an element's live tags, which a Delta can only look up the other way around.
 
+part proofs/index
+
 import sorted { SortedMap }
 import ./delta { Changes, lists }
 import ./room
@@ -112,9 +114,28 @@ fn has_element<Element: Key + Ordered + Copy + Owned>(
 pub fn Index.tags_of(self, element: Element) -> List<Tag> {
   claim every tag: Tag { result.has(tag) == @holds(element, tag) }
 
+  onward = @pairs.iter().at_least((element, least_tag()))
+  spec all = onward.entries()
+  proof onward.is_ascending_when_valid()
+  prove every pair in all { pair.key.0 >= element and @holds(pair.key.0, pair.key.1) }
+  prove every tag: Tag {
+    if @holds(element, tag) {
+      any at in 0..all.size { all[at].key == (element, tag) }
+    }
+  }
+
   var tags = List<Tag>()
-  for pair in @pairs.iter().at_least((element, least_tag())) {
-    if pair.key.0 != element { break }
+  for at, pair in onward {
+    invariant identical(_rest.remaining(), all[at..])
+    invariant every tag in tags { @holds(element, tag) }
+    invariant every done in 0..at { tags.has(all[done].key.1) }
+
+    prove identical(pair, all[at])
+    if pair.key.0 != element {
+      prove every later in at..all.size { all[later].key.0 != element }
+      break
+    }
+
     tags.push(pair.key.1)
   }
 
@@ -126,7 +147,10 @@ pub fn Index.all_tags(self) -> List<Tag> {
     result.has(tag) == any element: Element { @holds(element, tag) }
   }
 
-  @pairs.iter().map((pair, _) => pair.1)
+  tags = @pairs.iter().map((pair, _) => pair.1)
+  prove tags.size == @pairs.entries().size
+    and every i in 0..tags.size { @holds(@pairs.entries()[i].key.0, tags[i]) }
+  tags
 }
 
 // Returns each element once, in ascending order.
@@ -138,16 +162,9 @@ pub fn Index.elements(self) -> List<Element> {
   claim is_ascending(result) and result.size == @size
 
   var elements = @pairs.iter().map((pair, _) => pair.0)
-  proof @pairs.is_ascending_when_valid()
-  prove elements.size == @pairs.entries().size
-    and every i in 0..elements.size { elements[i] == @pairs.entries()[i].key.0 }
-  prove every j in 0..elements.size {
-    every i in 0..j { elements[i] <= elements[j] }
-  }
-
+  proof elements_never_descend(@pairs, elements)
+  proof deduped_ascends(elements)
   elements.dedup()
-  prove is_ascending(elements)
-  prove elements.all_distinct(element => element)
   prove SpecSet.of(elements) == elements_in(@pairs)
   elements
 }

@@ -17,7 +17,14 @@ pub fn Delta.to_plain(self) -> PlainDelta<Item> {
   }
 
   proof @live.is_ascending_when_valid()
-  added = @live.iter().map((tag, item) => Addition { tag, item })
+  proof entries_are_live(@live)
+  added = additions_of(@live.iter())
+  prove every addition in added { @has_live(addition) }
+  prove every tag: Tag { (@item_at(tag) is not none) == has_tag(added, tag) }
+  prove every later in 0..added.size {
+    every earlier in 0..later { added[earlier].tag < added[later].tag }
+  }
+
   PlainDelta { added, seen: @seen.runs() }
 }
 

@@ -27,7 +27,7 @@ type Element = $element
 
 pub fn use_set(edit set: AddWinsSet<Element>, element: Element, delta: Delta<Element>) {
   claim if succeeds { set.has(element) and set.elements().has(element) }
-  claim if succeeds { set.size() > 0 and not set.is_empty() }
+  claim if succeeds { set.size() == set.elements().size and set.size() > 0 and not set.is_empty() }
   claim set.bookkeeping().counts(set.snapshot())
 
   var batch = set.snapshot()
