@@ -112,8 +112,8 @@ Of reading a replica:
   listing is in ascending order with no repeats, and `size` is the length of `elements`.
 - A plain form depends only on which tags are seen and which are live. Its runs never overlap or
   touch, so only a missing tag can split one. No path is kept without an element.
-- `bookkeeping` counts the live tags exactly, and reports no gaps just when there are none. There
-  are never more runs than its replicas and gaps together.
+- `bookkeeping` counts the live tags, the replicas and the gaps exactly. There are never more runs
+  than its replicas and gaps together.
 
 Of bad input:
 - Reading any JSON, bytes or plain data as a delta can't panic or loop forever. Nor can applying,
@@ -130,10 +130,12 @@ Plain data is checked as it's read, for counters below 1 and runs that end befor
 is new, that a save is up to date or that a peer is honest, and the first three laws assume that.
 
 ## What's only tested
-- Keys and elements of other types, such as a record, and the exact numbers of replicas and gaps in
-  `bookkeeping`. Three replicas are compared with a model that keeps its tombstones.
+- Keys and elements of other types, such as a record. Three replicas are compared with a model that
+  keeps its tombstones.
 - That JSON and bytes carry a plain form unchanged.
 - That the compiler refuses to copy a replica, or to change its identity (test/misuse.sh).
 - Time. test/small_calls.stet fails if a small edit, delta or read takes over 10 times as long in a
   replica that's 200 times as large. test/scale.stet checks the answers after large and badly
-  ordered deliveries, and only prints their times. Nothing measures memory in bytes.
+  ordered deliveries, and only prints their times.
+- Memory. The proofs are about a replica's state and index, and wouldn't notice something kept
+  beside them. A test checks that an emptied replica's bytes don't depend on how much it once held.

@@ -10,7 +10,7 @@ import bytes { Bytes }
 import json { Json }
 import sorted { Iter, SortedMap, has_entry }
 import ./room
-import ./seen { Run, Seen, Tag, are_apart, first_runs_are_few, nothing_touches }
+import ./seen { Run, Seen, Tag, are_apart }
 
 // The effect of any number of edits, to a collection of Items.
 pub type Delta<Item: Equal + Copy + Owned> { live: SortedMap<Tag, Item>, seen: Seen }
@@ -104,22 +104,8 @@ fn run_of(tag: Tag) -> Run {
 internal fn Delta.bookkeeping(self) -> Bookkeeping {
   claim result.counts(self)
 
-  runs = @seen.runs()
-  proof first_runs_are_few(runs)
-  prove every run in runs {
-    spec first = Tag { replica: run.replica, counter: run.first }
-    @has_seen(first) and @has_gap_before(first) == (run.first > 1)
-  } by {
-    nothing_touches(runs, run)
-  }
-
-  replicas = Set.of(runs.map(run => run.replica))
-  prove SpecSet.of(replicas.keys()) == SpecSet.of(runs.map(run => run.replica))
-  Bookkeeping {
-    live_tags: @live.size,
-    replicas: replicas.size,
-    gaps: runs.count(run => run.first > 1),
-  }
+  (replicas, gaps) = @seen.count_replicas_and_gaps()
+  Bookkeeping { live_tags: @live.size, replicas, gaps }
 }
 
 // Merges another delta into this one, which then has the effect of both. If that fails, this one is
@@ -279,9 +265,11 @@ fn Delta.gained_from(self, other: Delta<Item>) -> List<Addition<Item>> {
 
 // The package's claims are written in these terms.
 
-// Whether these counts account for all that a delta holds, and show a gap just when there is one.
+// Whether these counts are exact, and account for all that a delta holds.
 pub spec fn Bookkeeping.counts<Item: Equal + Copy + Owned>(self, delta: Delta<Item>) -> Bool {
   delta.live.size == @live_tags
+    and delta.seen.replicas().size() == @replicas
+    and delta.seen.gaps().size() == @gaps
     and delta.seen.run_count() <= @replicas + @gaps
     and (@gaps == 0) == delta.has_no_gaps()
 }

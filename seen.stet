@@ -50,6 +50,35 @@ pub spec fn Seen.covers(self, tag: Tag) -> Bool {
 
 pub spec fn Seen.run_count(self) -> Int { @starts.size }
 
+// The identities that some tag has been seen from.
+pub spec fn Seen.replicas(self) -> SpecSet<Text> {
+  opaque
+
+  claim every replica: Text {
+    result.has(replica) == any tag: Tag { tag.replica == replica and @covers(tag) }
+  }
+
+  prove every run in @starts.entries() { @covers(run.key) }
+
+  SpecSet.of(@starts.entries().map(run => run.key.replica))
+}
+
+// Names each gap by the tag that comes straight after it.
+pub spec fn Seen.gaps(self) -> SpecSet<Tag> {
+  opaque
+
+  claim every tag: Tag { result.has(tag) == @ends_a_gap(tag) }
+
+  SpecSet.of(@starts.entries().map(run => Tag { replica: run.key.replica, counter: run.value }))
+    .filter(tag => tag.counter > 1)
+}
+
+pub spec fn Seen.ends_a_gap(self, tag: Tag) -> Bool {
+  @covers(tag)
+    and tag.counter > 1
+    and not @covers(Tag { replica: tag.replica, counter: tag.counter - 1 })
+}
+
 // Whether the runs are in order of replica and then of counter, and no two overlap or touch.
 pub spec fn are_apart(runs: [Run]) -> Bool {
   every later in 0..runs.size {
@@ -92,6 +121,27 @@ pub fn Seen.runs(self) -> List<Run> {
 
   proof @starts.is_ascending_when_valid()
   @starts.iter().map((end, first) => Run { replica: end.replica, first, last: end.counter })
+}
+
+// Returns the numbers of replicas and of gaps, which together account for every run.
+pub fn Seen.count_replicas_and_gaps(self) -> (Int, Int) {
+  claim result.0 == @replicas().size()
+  claim result.1 == @gaps().size()
+  claim @run_count() <= result.0 + result.1
+
+  runs = @runs()
+  proof first_runs_are_few(runs)
+  proof @runs_show_replicas(runs)
+  proof @runs_show_gaps(runs)
+  (count_different(runs.map(run => run.replica)), runs.count(run => run.first > 1))
+}
+
+fn count_different(names: [Text]) -> Int {
+  claim result == SpecSet.of(names).size()
+
+  different = Set.of(names)
+  prove SpecSet.of(different.keys()) == SpecSet.of(names)
+  different.size
 }
 
 // Adds a run's tags, and joins it to every run that it overlaps or touches.

@@ -3,7 +3,7 @@
 part of seen
 
 // Only one of a replica's runs can start at 1, so each of its others follows a gap.
-pub proof fn first_runs_are_few(runs: [Run]) {
+proof fn first_runs_are_few(runs: [Run]) {
   require are_apart(runs)
 
   claim runs.size
@@ -20,7 +20,57 @@ pub proof fn first_runs_are_few(runs: [Run]) {
   }
 }
 
-pub proof fn nothing_touches(runs: [Run], run: Run) {
+proof fn Seen.runs_show_replicas(self, runs: [Run]) {
+  require every tag: Tag { @covers(tag) == cover(runs, tag) }
+
+  claim @replicas().size() == SpecSet.of(runs.map(run => run.replica)).size()
+
+  prove every run in runs { @covers(run.start()) }
+  prove @replicas() == SpecSet.of(runs.map(run => run.replica))
+}
+
+proof fn Seen.runs_show_gaps(self, runs: [Run]) {
+  require are_apart(runs), every tag: Tag { @covers(tag) == cover(runs, tag) }
+
+  claim @gaps().size() == runs.count(run => run.first > 1)
+
+  prove every run in runs { @ends_a_gap(run.start()) == (run.first > 1) } by {
+    nothing_touches(runs, run)
+  }
+
+  prove @gaps() == late_starts(runs)
+
+  late_starts_differ(runs)
+}
+
+spec fn Run.start(self) -> Tag { Tag { replica: @replica, counter: @first } }
+
+// The first tags of the runs that don't start at 1.
+spec fn late_starts(runs: [Run]) -> SpecSet<Tag> {
+  claim every tag: Tag {
+    result.has(tag) == (tag.counter > 1 and any run in runs { run.start() == tag })
+  }
+
+  last = runs.last() else return SpecSet<Tag>()
+  earlier = late_starts(runs[..runs.size - 1])
+  if last.first > 1 { earlier.with_key(last.start()) } else { earlier }
+}
+
+proof fn late_starts_differ(runs: [Run]) {
+  require are_apart(runs)
+
+  claim late_starts(runs).size() == runs.count(run => run.first > 1)
+
+  if runs.size > 0 {
+    spec earlier = runs[..runs.size - 1]
+    spec last = runs[runs.size - 1]
+    late_starts_differ(earlier)
+    prove every run in earlier { run.is_well_before(last) }
+    prove not late_starts(earlier).has(last.start())
+  }
+}
+
+proof fn nothing_touches(runs: [Run], run: Run) {
   require are_apart(runs), runs.has(run)
 
   claim not cover(runs, Tag { replica: run.replica, counter: run.first - 1 })
@@ -53,8 +103,7 @@ proof fn run_is_shared(one: [Run], other: [Run], run: Run) {
 
   claim other.has(run)
 
-  spec start = Tag { replica: run.replica, counter: run.first }
-  if other.first_where(each => each.has(start)) is some(twin) {
+  if other.first_where(each => each.has(run.start())) is some(twin) {
     nothing_touches(one, run)
     nothing_touches(other, twin)
   }
