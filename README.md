@@ -106,6 +106,7 @@ Of deltas and edits:
 - A removed addition stays removed, whatever is applied later.
 - A delta means the same after `to_plain` and `from_plain`, and a restored replica has exactly its
   snapshot's state.
+- JSON and bytes carry a `PlainDelta` unchanged.
 
 Of reading a replica:
 - `has`, `elements`, `has_key`, `keys`, `entries` and `is_empty` show exactly what's live. Each
@@ -132,7 +133,7 @@ is new, that a save is up to date or that a peer is honest, and the first three 
 ## What's only tested
 - Keys and elements of other types, such as a record. Three replicas are compared with a model that
   keeps its tombstones.
-- That JSON and bytes carry a plain form unchanged.
+- That a `Delta` reads back the same when you give it straight to the json or bytes module.
 - That the compiler refuses to copy a replica, or to change its identity (test/misuse.sh).
 - Time. test/small_calls.stet fails if a small edit, delta or read takes over 10 times as long in a
   replica that's 200 times as large. test/scale.stet checks the answers after large and badly

@@ -4,6 +4,8 @@
 
 part laws/group, laws/network, laws/panics, laws/replica, laws/settling
 
+import bytes
+import json
 import ./index { is_ascending }
 import ./path_index { are_in_order }
 import ./replicated {
@@ -277,6 +279,17 @@ pub fn plain_form_reads_back(delta: MapDelta<Text, Text>) -> MapDelta<Text, Text
   claim succeeds and result.means_the_same_as(delta)
 
   Delta.from_plain(delta.to_plain())
+}
+
+// JSON and bytes both read back exactly the plain form that was written.
+pub proof fn formats_carry_a_plain_form(
+  of_set: PlainDelta<Text>,
+  of_map: PlainDelta<Entry<Text, Text>>,
+) {
+  claim json.try_decode<PlainDelta<Text>>(json.encode(of_set)) == of_set
+  claim bytes.try_decode<PlainDelta<Text>>(bytes.encode(of_set)) == of_set
+  claim json.try_decode<PlainDelta<Entry<Text, Text>>>(json.encode(of_map)) == of_map
+  claim bytes.try_decode<PlainDelta<Entry<Text, Text>>>(bytes.encode(of_map)) == of_map
 }
 
 // A plain form shows only which tags are seen and which are live, and nothing of how that came

@@ -3,8 +3,6 @@
 
 part of proved
 
-import bytes
-import json
 import /room { table_is_full }
 
 // Each law makes one call of a case, so that no call is only covered after another has succeeded.

@@ -59,6 +59,15 @@ test "any plain delta that's accepted reads back the same" (plain: PlainDelta<Bo
   expect Delta.from_plain(delta.to_plain()).to_plain() == delta.to_plain()
 }
 
+// The formats are only proved for a PlainDelta, and not for a Delta that it stands in for.
+test "any delta reads back the same from JSON and from bytes" (
+  plain: PlainDelta<Entry<Text, Int>>,
+) {
+  delta = Delta.from_plain(plain) catch replicated.TagReused(_) { return }
+  expect json.decode<MapDelta<Text, Int>>(json.encode(delta)).to_plain() == delta.to_plain()
+  expect bytes.try_decode<MapDelta<Text, Int>>(bytes.encode(delta))?.to_plain() == delta.to_plain()
+}
+
 // These needn't be deltas that any replica would make, and their counters go up to the largest Int.
 test "any two plain deltas apply in either order, or are refused in both" (
   first: PlainDelta<Entry<Bool, Bool>>,
