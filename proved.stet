@@ -189,6 +189,17 @@ pub fn addition_survives_removal(edit remover: Words, edit adder: Words, element
   adder.apply(removal)
 }
 
+pub fn addition_survives_clear(edit remover: Words, edit adder: Words, element: Text) {
+  proved require is_up_to_date(adder.replica, adder.snapshot(), remover.snapshot())
+
+  claim fails == (old adder).snapshot().is_exhausted(old adder.replica)
+  claim if succeeds { remover.has(element) and adder.has(element) }
+
+  removal = remover.clear()
+  remover.apply(adder.add(element))
+  adder.apply(removal)
+}
+
 // It survives the removal of any key too, including those above it.
 pub fn addition_survives_key_removal(
   edit remover: Lists,
@@ -205,6 +216,33 @@ pub fn addition_survives_key_removal(
   removal = remover.remove_key(removed)
   remover.apply(adder.add(path, element))
   adder.apply(removal)
+}
+
+// A put both adds and removes. Neither of two concurrent ones is lost, even beneath the other.
+pub fn concurrent_puts_survive(
+  edit one: Lists,
+  edit other: Lists,
+  first: Entry<Text, Text>,
+  second: Entry<Text, Text>,
+) {
+  proved require one.replica != other.replica
+  proved require is_up_to_date(one.replica, one.snapshot(), other.snapshot())
+  proved require is_up_to_date(other.replica, other.snapshot(), one.snapshot())
+
+  claim fails
+    == ((old one).snapshot().is_exhausted(old one.replica)
+      or (old other).snapshot().is_exhausted(old other.replica))
+  claim if succeeds {
+    one.has(first.path, first.element) and other.has(first.path, first.element)
+  }
+
+  claim if succeeds {
+    one.has(second.path, second.element) and other.has(second.path, second.element)
+  }
+
+  delta = one.put(first.path, first.element)
+  one.apply(other.put(second.path, second.element))
+  other.apply(delta)
 }
 
 // Removing a key takes all that's beneath it, and nothing else.
