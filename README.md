@@ -38,9 +38,11 @@ demo/main.stet is a longer example. Build it with `stet build demo/main.stet -o 
 - **Key and element types** that have `==` and `<`, such as text, integers, tuples, lists, or a
   record that says `is Ordered`. A variant can't be ordered, so store its name. Floats can't be keys.
 - **An identity for each replica,** as text that no other replica has ever used.
-- **A counter that never goes backwards.** It's part of the snapshot, so save the snapshot (or add
-  the delta to a log) *before* you send an edit's delta. If a save may be out of date, restore it
-  under a new identity. A replica can't be copied, since the copy would share its counter.
+- **A counter that never goes backwards.** It's part of the snapshot, so after an edit, save the
+  snapshot (or add the delta to a log) *before* you send anything, whether a delta or a snapshot.
+  Otherwise an addition that's made after a crash can be silently lost. If a save may be out of
+  date, restore it under a new identity. A replica can't be copied, since the copy would share its
+  counter. Nothing stops you restoring one identity twice, so keep only one of them.
 - **Delivery.** Get every delta to every replica in the end. If some may have been lost, send a
   snapshot. Peers are trusted: a forged delta can remove anything.
 
@@ -91,7 +93,8 @@ The laws that span several calls are in proved.stet and laws/, and are proved fo
 of Text. Each function's own claims are proved for Text or for Int. Other types are only tested.
 
 Take any number of replicas that keep to "What you bring", and that edit, deliver, merge, send
-snapshots and are restored in any order, with deltas repeated or lost.
+snapshots and are restored in any order, with deltas repeated or lost. One that keeps its identity
+is restored from a save that knows of every addition that it made.
 - No call fails with `TagReused`. No two additions get the same tag, and no counter is skipped.
 - Replicas that have had every delta hold the same state, and have no gaps.
 - Their deltas never put one tag on two items, which the next two laws ask for.
@@ -134,6 +137,7 @@ is new, that a save is up to date or that a peer is honest, and the first three 
 - Keys and elements of other types, such as a record. Three replicas are compared with a model that
   keeps its tombstones.
 - That a `Delta` reads back the same when you give it straight to the json or bytes module.
+- That a replica can keep its identity after a crash that loses edits which it hadn't saved or sent.
 - That the compiler refuses to copy a replica, or to change its identity (test/misuse.sh).
 - Time. test/small_calls.stet fails if a small edit, delta or read takes over 10 times as long in a
   replica that's 200 times as large. test/scale.stet checks the answers after large and badly

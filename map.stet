@@ -178,7 +178,7 @@ pub fn NestedMap.apply(edit self, delta: MapDelta<K, Element>) fails TagReused {
 }
 
 // Returns the whole state as one delta. Save it for `restore`, or send it to a replica that's new
-// or has missed some deltas.
+// or has missed some deltas. It has this replica's latest tags, so save it before you send it.
 pub fn NestedMap.snapshot(self) -> MapDelta<K, Element> {
   claim identical(result, @state)
 

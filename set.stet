@@ -109,7 +109,7 @@ pub fn AddWinsSet.apply(edit self, delta: Delta<Element>) fails TagReused {
 }
 
 // Returns the whole state as one delta. Save it for `restore`, or send it to a replica that's new
-// or has missed some deltas.
+// or has missed some deltas. It has this replica's latest tags, so save it before you send it.
 pub fn AddWinsSet.snapshot(self) -> Delta<Element> {
   claim identical(result, @state)
 

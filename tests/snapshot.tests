@@ -24,6 +24,23 @@ test "a replica can be restored from an old snapshot and the deltas that it has 
   expect bo.elements() == ["milk", "tea"]
 }
 
+test "a crash that loses edits only needs a new identity if they were sent" {
+  var ann = AddWinsSet<Text>.new("ann"), bo = AddWinsSet<Text>.new("bo")
+  bo.apply(ann.add("eggs"))
+  saved = ann.snapshot()
+  _ = ann.add("milk")
+  _ = ann.remove("milk")
+
+  // A snapshot gives the milk's tag away, though neither delta was sent.
+  is_sent = each(false, true)
+  if is_sent { bo.apply(ann.snapshot()) }
+
+  ann = AddWinsSet.restore(if is_sent { "ann-2" } else { "ann" }, saved)
+  bo.apply(ann.add("tea"))
+  ann.apply(bo.snapshot())
+  expect ann.elements() == ["eggs", "tea"] and bo.elements() == ["eggs", "tea"]
+}
+
 test "a snapshot makes up for lost deltas, and keeps the receiver's own edits" {
   var ann = NestedMap<Text, Text>.new("ann")
   _ = ann.add(["shop"], "milk")
