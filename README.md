@@ -72,8 +72,10 @@ one, start with `Delta<Element>.new()` and call `merge(delta)` for each.
 that an identity was shared or a counter went backwards. That can't always be noticed. `add` and
 `put` fail with `CounterExhausted` once the counter is at 2^63 - 1. A failure changes nothing.
 
-An edit or an `apply` takes a few searches for each tag that it adds or removes, which is some
-microseconds in a replica of a million items. `keys` visits every path beneath the one it's given.
+An edit or an `apply` takes a few searches for each tag that it removes, and each addition and run
+in its delta. That's some microseconds for a small delta in a replica of a million items, and about
+a second for a snapshot of that size, even one with nothing new. `keys` visits every path beneath
+the one it's given, which is about 30 ms for a million.
 
 ## The plain form
 `delta.to_plain()` returns a `PlainDelta`, which is public data, and `Delta.from_plain(plain)` reads
@@ -90,7 +92,8 @@ A tag that's in `seen` and not in `added` has been removed. A set's `item` is ju
 
 ## What's proved
 The laws that span several calls are in proved.stet and laws/, and are proved for keys and elements
-of Text. Each function's own claims are proved for Text or for Int. Other types are only tested.
+of Text. Each function's own claims are proved for Text or for Int. If your own claims rely on
+them, your program proves them again for its types, which slow/importers.sh tries for six pairs.
 
 Take any number of replicas that keep to "What you bring", and that edit, deliver, merge, send
 snapshots and are restored in any order, with deltas repeated or lost. One that keeps its identity
@@ -105,7 +108,7 @@ Of deltas and edits:
   replica just what applying its delta would.
 - Merging deltas first leaves the same state as applying them one by one.
 - A removal's delta names exactly the live additions of that element, or at and beneath that key,
-  that the remover had seen. A concurrent addition survives on both replicas.
+  that the remover had seen. A concurrent addition survives on both replicas, as do concurrent puts.
 - A removed addition stays removed, whatever is applied later.
 - A delta means the same after `to_plain` and `from_plain`, and a restored replica has exactly its
   snapshot's state.
@@ -134,8 +137,8 @@ Plain data is checked as it's read, for counters below 1 and runs that end befor
 is new, that a save is up to date or that a peer is honest, and the first three laws assume that.
 
 ## What's only tested
-- Keys and elements of other types, such as a record. Three replicas are compared with a model that
-  keeps its tombstones.
+- The laws for keys and elements of other types, such as a record. Three replicas are compared with
+  a model that keeps its tombstones.
 - That a `Delta` reads back the same when you give it straight to the json or bytes module.
 - That a replica can keep its identity after a crash that loses edits which it hadn't saved or sent.
 - That the compiler refuses to copy a replica, or to change its identity (test/misuse.sh).
