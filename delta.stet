@@ -8,7 +8,7 @@ part plain, proofs/delta
 
 import bytes { Bytes }
 import json { Json }
-import sorted { Iter, SortedMap, has_entry }
+import sorted { Iter, SortedMap }
 import ./room
 import ./seen { Run, Seen, Tag, are_apart }
 
@@ -123,20 +123,16 @@ internal fn Delta.check_agrees_with(self, other: Delta<Item>) fails TagReused {
   claim fails == @conflicts_with(other)
 
   spec all = other.live.entries()
-  proof entries_are_live(other.live)
   for at, entry in other.live.iter() {
     invariant identical(_rest.remaining(), all[at..])
-    invariant every done in 0..at { not @conflicts_at(all[done].key, other) }
 
-    prove identical(entry, all[at])
-    prove other.item_at(entry.key) == some(entry.value)
     if @live.get(entry.key) is some(own) and own != entry.value {
       fail TagReused { tag: entry.key }
     }
   }
 
+  // Only a tag that's live in `other` can conflict, and the loop has looked at all of those.
   prove every done in 0..all.size { not @conflicts_at(all[done].key, other) }
-  prove not @conflicts_with(other) by { @conflict_is_at_an_entry(other) }
 }
 
 // Merges a delta that's known to agree with this one. It only visits the tags that `other` has
@@ -224,15 +220,7 @@ fn Delta.additions_in(self, run: Run) -> List<Addition<Item>> {
 
   first = Tag { replica: run.replica, counter: run.first }
   last = Tag { replica: run.replica, counter: run.last }
-  within_run = @live.iter().at_least(first).at_most(last)
-  additions = additions_of(within_run)
-  prove every entry in within_run.entries() { run.has(entry.key) }
-  prove every entry in @live.entries() {
-    if run.has(entry.key) { has_entry(within_run.entries(), entry) }
-  }
-
-  proof additions_cover_run(@live, run, within_run.entries(), additions)
-  additions
+  additions_of(@live.iter().at_least(first).at_most(last))
 }
 
 // Returns an addition for each entry, in the same order.
@@ -256,7 +244,6 @@ fn Delta.gained_from(self, other: Delta<Item>) -> List<Addition<Item>> {
     if other.item_at(tag) is not none and not @has_seen(tag) { has_tag(result, tag) }
   }
 
-  proof entries_are_live(other.live)
   gained = other.live.iter()
     .filter_map((tag, item) => if @seen.has(tag) { none } else { Addition { tag, item } })
   prove every entry in other.live.entries() { @has_seen(entry.key) or has_tag(gained, entry.key) }

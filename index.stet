@@ -116,7 +116,6 @@ pub fn Index.tags_of(self, element: Element) -> List<Tag> {
 
   onward = @pairs.iter().at_least((element, least_tag()))
   spec all = onward.entries()
-  proof onward.is_ascending_when_valid()
   prove every pair in all { pair.key.0 >= element and @holds(pair.key.0, pair.key.1) }
   prove every tag: Tag {
     if @holds(element, tag) {
@@ -127,15 +126,9 @@ pub fn Index.tags_of(self, element: Element) -> List<Tag> {
   var tags = List<Tag>()
   for at, pair in onward {
     invariant identical(_rest.remaining(), all[at..])
-    invariant every tag in tags { @holds(element, tag) }
     invariant every done in 0..at { tags.has(all[done].key.1) }
 
-    prove identical(pair, all[at])
-    if pair.key.0 != element {
-      prove every later in at..all.size { all[later].key.0 != element }
-      break
-    }
-
+    if pair.key.0 != element { break }
     tags.push(pair.key.1)
   }
 
@@ -165,7 +158,6 @@ pub fn Index.elements(self) -> List<Element> {
   proof elements_never_descend(@pairs, elements)
   proof deduped_ascends(elements)
   elements.dedup()
-  prove SpecSet.of(elements) == elements_in(@pairs)
   elements
 }
 

@@ -166,6 +166,7 @@ fn Group.send_through_plain_form(edit self, which: Int) fails TagReused {
 fn Group.relay(edit self, delta: Delta<R.Item>) {
   proved require is_drawn_from(delta, @sent)
 
+  // A relayed delta has no new tag, so every replica still knows all of its own.
   prove every member in @members { is_in_step(member.name(), member.state(), @sent + [delta]) } by {
     more_was_sent(member.name(), member.state(), delta, @sent)
   }

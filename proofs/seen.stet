@@ -34,6 +34,7 @@ proof fn Seen.runs_show_gaps(self, runs: [Run]) {
 
   claim @gaps().size() == runs.count(run => run.first > 1)
 
+  // The tag before a run is always missing.
   prove every run in runs { @ends_a_gap(run.start()) == (run.first > 1) } by {
     nothing_touches(runs, run)
   }
@@ -63,10 +64,7 @@ proof fn late_starts_differ(runs: [Run]) {
 
   if runs.size > 0 {
     spec earlier = runs[..runs.size - 1]
-    spec last = runs[runs.size - 1]
     late_starts_differ(earlier)
-    prove every run in earlier { run.is_well_before(last) }
-    prove not late_starts(earlier).has(last.start())
   }
 }
 
