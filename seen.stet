@@ -148,9 +148,38 @@ fn count_different(names: [Text]) -> Int {
 pub fn Seen.add(edit self, run: Run) {
   claim every tag: Tag { @covers(tag) == ((old self).covers(tag) or run.has(tag)) }
 
+  joined = @take_joined(run)
+  _ = room.put(edit @starts, Tag { replica: run.replica, counter: joined.last }, joined.first)
+}
+
+pub fn Seen.add_all(edit self, runs: [Run]) {
+  claim every tag: Tag {
+    @covers(tag) == ((old self).covers(tag) or any run in runs { run.has(tag) })
+  }
+
+  for run in runs { @add(run) }
+}
+
+// Takes out a run's tags, which may shorten or split the runs that it overlaps.
+pub fn Seen.remove(edit self, run: Run) {
+  claim every tag: Tag { @covers(tag) == ((old self).covers(tag) and not run.has(tag)) }
+
+  joined = @take_joined(run)
+  if joined.first < run.first { @add(Run { ..joined, last: run.first - 1 }) }
+  if run.last < joined.last { @add(Run { ..joined, first: run.last + 1 }) }
+}
+
+// Removes every run that overlaps or touches the given one, and returns them all joined to it.
+fn Seen.take_joined(edit self, run: Run) -> Run {
+  claim result.replica == run.replica and result.first <= run.first and run.last <= result.last
+  claim @is_clear_of(result)
+  claim every tag: Tag {
+    (@covers(tag) or result.has(tag)) == ((old self).covers(tag) or run.has(tag))
+  }
+
   var joined = run
   while @take_neighbor(joined) is some(neighbor) {
-    invariant joined.replica == run.replica
+    invariant joined.replica == run.replica and joined.first <= run.first and run.last <= joined.last
     invariant every tag: Tag {
       (@covers(tag) or joined.has(tag)) == ((old self).covers(tag) or run.has(tag))
     }
@@ -164,15 +193,16 @@ pub fn Seen.add(edit self, run: Run) {
     }
   }
 
-  _ = room.put(edit @starts, Tag { replica: run.replica, counter: joined.last }, joined.first)
+  joined
 }
 
-pub fn Seen.add_all(edit self, runs: [Run]) {
-  claim every tag: Tag {
-    @covers(tag) == ((old self).covers(tag) or any run in runs { run.has(tag) })
+// Whether no run overlaps or touches the given one.
+spec fn Seen.is_clear_of(self, run: Run) -> Bool {
+  every other in @starts.entries() {
+    other.key.replica != run.replica
+      or other.key.counter + 1 < run.first
+      or run.last + 1 < other.value
   }
-
-  for run in runs { @add(run) }
 }
 
 // Removes and returns a run that overlaps or touches the given one, if there is one.
@@ -184,11 +214,7 @@ fn Seen.take_neighbor(edit self, run: Run) -> Run? {
       and @starts.size < old @starts.size
       and every tag: Tag { (old self).covers(tag) == (@covers(tag) or found.has(tag)) }
   } else {
-    identical(self, old self) and every other in @starts.entries() {
-      other.key.replica != run.replica
-        or other.key.counter + 1 < run.first
-        or run.last + 1 < other.value
-    }
+    identical(self, old self) and @is_clear_of(run)
   }
 
   next = try @starts.iter().at_least(Tag { replica: run.replica, counter: run.first - 1 }).first()

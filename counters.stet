@@ -1,0 +1,92 @@
+// Sets of one replica's counters, of which summaries are made.
+
+import ./seen { Run, Seen, Tag }
+
+// A run's first and last counter.
+pub type Span = (Int, Int) where 1 <= it.0 <= it.1, "must have 1 <= first <= last"
+
+// They're kept as the tags of a nameless replica. A summary names an identity once for any number
+// of runs, so if each run had a copy of it, a message of a few megabytes could fill any memory.
+pub type Counters { tags: Seen }
+  claim every tag: Tag {
+    if @tags.covers(tag) { tag.replica == "" }
+  }
+
+pub fn Counters.new() -> Counters {
+  claim every counter: Int { not result.covers(counter) }
+
+  Counters { tags: Seen.new() }
+}
+
+pub fn Counters.has(self, counter: Int) -> Bool {
+  claim result == @covers(counter)
+
+  @tags.has(Tag { replica: "", counter })
+}
+
+// Returns the fewest spans that cover the counters, in ascending order.
+pub fn Counters.spans(self) -> List<Span> {
+  claim every counter: Int { @covers(counter) == is_in(counter, result) }
+  claim are_tidy(result)
+
+  runs = @tags.runs()
+  prove every run in runs {
+    @tags.covers(Tag { replica: run.replica, counter: run.first })
+  }
+
+  prove every run in runs { run.replica == "" }
+  runs.map(run => span_of(run))
+}
+
+pub fn Counters.add_all(edit self, spans: [Span]) {
+  claim every counter: Int {
+    @covers(counter) == ((old self).covers(counter) or is_in(counter, spans))
+  }
+
+  for at, span in spans {
+    invariant every counter: Int {
+      @covers(counter) == ((old self).covers(counter) or is_in(counter, spans[..at]))
+    }
+
+    @add(span)
+  }
+}
+
+fn Counters.add(edit self, span: Span) {
+  claim every counter: Int {
+    @covers(counter) == ((old self).covers(counter) or span.0 <= counter <= span.1)
+  }
+
+  @tags.add(run_from("", span))
+}
+
+// Returns the counters that are here, and aren't in `other`.
+pub fn Counters.without(self, other: Counters) -> Counters {
+  claim every counter: Int {
+    result.covers(counter) == (@covers(counter) and not other.covers(counter))
+  }
+
+  var tags = copy @tags
+  for run in other.tags.runs() { tags.remove(run) }
+  Counters { tags }
+}
+
+pub fn span_of(run: Run) -> Span { (run.first, run.last) }
+
+pub fn run_from(replica: Str, span: Span) -> Run { Run { replica, first: span.0, last: span.1 } }
+
+pub spec fn Counters.covers(self, counter: Int) -> Bool {
+  opaque
+  1 <= counter <= Int.max_value() and @tags.covers(Tag { replica: "", counter })
+}
+
+pub spec fn is_in(counter: Int, spans: [Span]) -> Bool {
+  any span in spans { span.0 <= counter <= span.1 }
+}
+
+// Whether the spans are in ascending order, and no two overlap or touch.
+pub spec fn are_tidy(spans: [Span]) -> Bool {
+  every later in 0..spans.size {
+    every earlier in 0..later { spans[earlier].1 + 1 < spans[later].0 }
+  }
+}
