@@ -24,6 +24,12 @@ pub fn Counters.has(self, counter: Int) -> Bool {
   @tags.has(Tag { replica: "", counter })
 }
 
+pub fn Counters.is_empty(self) -> Bool {
+  claim result == every counter: Int { not @covers(counter) }
+
+  @tags.last_counter("") == 0
+}
+
 // Returns the fewest spans that cover the counters, in ascending order.
 pub fn Counters.spans(self) -> List<Span> {
   claim every counter: Int { @covers(counter) == is_in(counter, result) }

@@ -4,13 +4,14 @@
 // To a delta, each tag is unseen, live or removed, and a merge only moves it forward in that order.
 // A removed tag is one that's seen and isn't live, so it takes no room of its own.
 
-part plain, proofs/delta
+part catch_up, plain, proofs/delta
 
 import bytes { Bytes }
 import json { Json }
 import sorted { Iter, SortedMap }
 import ./room
-import ./seen { Run, Seen, Tag, are_apart }
+import ./seen { Run, Seen, Tag, are_apart, cover }
+import ./summary { Summary }
 
 // The effect of any number of edits, to a collection of Items.
 pub type Delta<Item: Equal + Copy + Owned> { live: SortedMap<Tag, Item>, seen: Seen }

@@ -5,6 +5,7 @@ import ./delta { Addition, Bookkeeping, CounterExhausted, Delta, TagReused }
 import ./index { is_ascending }
 import ./path_index { Entry, PathIndex, are_in_order }
 import ./seen { Tag }
+import ./summary { Summary }
 
 pub type MapDelta<K: Key + Ordered + Copy + Owned, Element: Key + Ordered + Copy + Owned> =
   Delta<Entry<K, Element>>
@@ -193,6 +194,13 @@ pub fn NestedMap.restore(replica: Str, snapshot: MapDelta<K, Element>) -> Nested
   var restored = NestedMap<K, Element>.new(replica)
   restored.absorb(snapshot)
   restored
+}
+
+// Returns which tags have been seen here, and which of those are live, for another side to answer.
+pub fn NestedMap.summary(self) -> Summary {
+  claim @state.is_summarized_by(result)
+
+  @state.summary()
 }
 
 pub fn NestedMap.bookkeeping(self) -> Bookkeeping {

@@ -6,11 +6,13 @@
 
 pub module
 
+import ./counters
 import ./delta
 import ./map
 import ./path_index
 import ./seen
 import ./set
+import ./summary
 
 // One replica of a set.
 pub type AddWinsSet<Element: Key + Ordered + Copy + Owned> = set.AddWinsSet<Element>
@@ -34,6 +36,14 @@ pub type PlainDelta<Item> = delta.PlainDelta<Item>
 pub type Addition<Item> = delta.Addition<Item>
 pub type Run = seen.Run
 pub type Tag = seen.Tag
+
+// Which tags a set, a map or a delta has seen, and which of those are live.
+pub type Summary = summary.Summary
+
+// A summary as plain data, and its parts.
+pub type PlainSummary = summary.PlainSummary
+pub type ReplicaSummary = summary.ReplicaSummary
+pub type Span = counters.Span
 
 // How much a replica is keeping track of.
 pub type Bookkeeping = delta.Bookkeeping

@@ -162,7 +162,9 @@ pub fn Seen.add_all(edit self, runs: [Run]) {
 
 // Takes out a run's tags, which may shorten or split the runs that it overlaps.
 pub fn Seen.remove(edit self, run: Run) {
-  claim every tag: Tag { @covers(tag) == ((old self).covers(tag) and not run.has(tag)) }
+  claim every tag: Tag {
+    @covers(tag) == ((old self).covers(tag) and not run.has(tag))
+  }
 
   joined = @take_joined(run)
   if joined.first < run.first { @add(Run { ..joined, last: run.first - 1 }) }
@@ -179,7 +181,9 @@ fn Seen.take_joined(edit self, run: Run) -> Run {
 
   var joined = run
   while @take_neighbor(joined) is some(neighbor) {
-    invariant joined.replica == run.replica and joined.first <= run.first and run.last <= joined.last
+    invariant joined.replica == run.replica
+      and joined.first <= run.first
+      and run.last <= joined.last
     invariant every tag: Tag {
       (@covers(tag) or joined.has(tag)) == ((old self).covers(tag) or run.has(tag))
     }

@@ -3,6 +3,7 @@
 import ./delta { Addition, Bookkeeping, CounterExhausted, Delta, TagReused }
 import ./index { Index, is_ascending }
 import ./seen { Tag }
+import ./summary { Summary }
 
 // It can't be copied, since two copies would give the same tag to different additions.
 pub unique type AddWinsSet<Element: Key + Ordered + Copy + Owned> {
@@ -124,6 +125,13 @@ pub fn AddWinsSet.restore(replica: Str, snapshot: Delta<Element>) -> AddWinsSet<
   var restored = AddWinsSet<Element>.new(replica)
   restored.absorb(snapshot)
   restored
+}
+
+// Returns which tags have been seen here, and which of those are live, for another side to answer.
+pub fn AddWinsSet.summary(self) -> Summary {
+  claim @state.is_summarized_by(result)
+
+  @state.summary()
 }
 
 pub fn AddWinsSet.bookkeeping(self) -> Bookkeeping {

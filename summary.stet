@@ -1,0 +1,80 @@
+// Summaries, which say what a replica has, so that another can work out what it lacks.
+
+part plain_summary
+
+import bytes { Bytes }
+import json { Json }
+import sorted { SortedMap }
+import ./counters { Counters, Span, are_tidy, is_in, span_of }
+import ./room
+import ./seen { Run, Tag, cover }
+
+// Says which tags have been seen, and which of those are live. It holds no keys or elements.
+pub type Summary { replicas: SortedMap<Text, Known> }
+  claim @replicas.is_valid()
+  claim every entry in @replicas.entries() { not entry.value.seen.is_empty() }
+
+// What's known of one replica's tags.
+type Known { seen: Counters, live: Counters }
+  claim every counter: Int {
+    if @live.covers(counter) { @seen.covers(counter) }
+  }
+
+// Returns a summary in which the tags of `live` are live, and the rest of `seen` are removed.
+internal fn Summary.of(seen: [Run], live: [Run]) -> Summary {
+  claim every tag: Tag {
+    result.has_seen(tag) == (cover(seen, tag) or cover(live, tag))
+      and result.has_live(tag) == cover(live, tag)
+  }
+
+  var summary = Summary { replicas: SortedMap.new() }
+  for at, run in seen {
+    invariant every tag: Tag {
+      summary.has_seen(tag) == cover(seen[..at], tag) and not summary.has_live(tag)
+    }
+
+    summary.add(ReplicaSummary { replica: run.replica, seen: [span_of(run)], live: [] })
+  }
+
+  for at, run in live {
+    invariant every tag: Tag {
+      summary.has_seen(tag) == (cover(seen, tag) or cover(live[..at], tag))
+        and summary.has_live(tag) == cover(live[..at], tag)
+    }
+
+    summary.add(ReplicaSummary { replica: run.replica, seen: [], live: [span_of(run)] })
+  }
+
+  summary
+}
+
+fn Summary.add(edit self, more: ReplicaSummary) {
+  claim every tag: Tag {
+    @has_seen(tag) == ((old self).has_seen(tag) or more.has_seen(tag))
+      and @has_live(tag) == ((old self).has_live(tag) or more.has_live(tag))
+  }
+
+  var known = @replicas.remove(more.replica)
+    else Known { seen: Counters.new(), live: Counters.new() }
+  known.seen.add_all(more.seen)
+  known.seen.add_all(more.live)
+  known.live.add_all(more.live)
+  if not known.seen.is_empty() { _ = room.put(edit @replicas, more.replica, known) }
+}
+
+// The package's claims are written in these terms.
+
+pub spec fn Summary.has_seen(self, tag: Tag) -> Bool {
+  opaque
+  @replicas.value_of(tag.replica) is some(known) and known.seen.covers(tag.counter)
+}
+
+pub spec fn Summary.has_live(self, tag: Tag) -> Bool {
+  opaque
+
+  claim if result { @has_seen(tag) }
+
+  @replicas.value_of(tag.replica) is some(known) and known.live.covers(tag.counter)
+}
+
+pub spec fn Summary.has_removed(self, tag: Tag) -> Bool { @has_seen(tag) and not @has_live(tag) }
