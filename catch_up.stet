@@ -9,6 +9,31 @@ pub fn Delta.summary(self) -> Summary {
   Summary.of(@seen.runs(), @live_runs())
 }
 
+// Returns just what the maker of a summary lacks: each addition that's live here and that it hasn't
+// seen, and each tag that's removed here and that it holds live or hasn't seen.
+pub fn Delta.answer(self, asker: Summary) -> Delta<Item> {
+  claim result.is_answer_of(self, asker)
+
+  var answer = Delta<Item>.new()
+  answer.seen.add_all(@summary().removals_missing_from(asker))
+  additions = @additions_missing_from(asker)
+  answer.seen.add_all(additions.map(addition => run_of(addition.tag)))
+  put_each(edit answer.live, additions)
+  answer
+}
+
+fn Delta.additions_missing_from(self, asker: Summary) -> List<Addition<Item>> {
+  claim every addition in result { @has_live(addition) and not asker.has_seen(addition.tag) }
+  claim every tag: Tag {
+    if @item_at(tag) is not none and not asker.has_seen(tag) { has_tag(result, tag) }
+  }
+
+  missing = @live.iter()
+    .filter_map((tag, item) => if asker.has(tag) { none } else { Addition { tag, item } })
+  prove every entry in @live.entries() { asker.has_seen(entry.key) or has_tag(missing, entry.key) }
+  missing
+}
+
 // Returns runs that cover just the live tags.
 fn Delta.live_runs(self) -> List<Run> {
   claim every tag: Tag { cover(result, tag) == (@item_at(tag) is not none) }
@@ -36,5 +61,19 @@ fn push_tag(edit runs: List<Run>, tag: Tag) {
 pub spec fn Delta.is_summarized_by(self, summary: Summary) -> Bool {
   every tag: Tag {
     summary.has_seen(tag) == @has_seen(tag) and summary.has_live(tag) == (@item_at(tag) is not none)
+  }
+}
+
+// Whether a tag has gone further here than in a summary, on its way from unseen to live to removed.
+pub spec fn Delta.is_news_to(self, asker: Summary, tag: Tag) -> Bool {
+  (@item_at(tag) is not none and not asker.has_seen(tag))
+    or (@has_removed(tag) and (asker.has_live(tag) or not asker.has_seen(tag)))
+}
+
+// An answer says what the answerer knows of the tags that are news, and mentions no other tag.
+pub spec fn Delta.is_answer_of(self, answerer: Delta<Item>, asker: Summary) -> Bool {
+  every tag: Tag {
+    @has_seen(tag) == answerer.is_news_to(asker, tag)
+      and if @has_seen(tag) { @item_at(tag) == answerer.item_at(tag) }
   }
 }

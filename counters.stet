@@ -1,6 +1,6 @@
 // Sets of one replica's counters, of which summaries are made.
 
-import ./seen { Run, Seen, Tag }
+import ./seen { Run, Seen, Tag, cover }
 
 // A run's first and last counter.
 pub type Span = (Int, Int) where 1 <= it.0 <= it.1, "must have 1 <= first <= last"
@@ -44,6 +44,15 @@ pub fn Counters.spans(self) -> List<Span> {
   runs.map(run => span_of(run))
 }
 
+// Returns the counters as runs of a replica's tags.
+pub fn Counters.runs(self, replica: Str) -> List<Run> {
+  claim every tag: Tag {
+    cover(result, tag) == (tag.replica == replica and @covers(tag.counter))
+  }
+
+  @spans().map(span => run_from(replica, span))
+}
+
 pub fn Counters.add_all(edit self, spans: [Span]) {
   claim every counter: Int {
     @covers(counter) == ((old self).covers(counter) or is_in(counter, spans))
@@ -79,7 +88,7 @@ pub fn Counters.without(self, other: Counters) -> Counters {
 
 pub fn span_of(run: Run) -> Span { (run.first, run.last) }
 
-pub fn run_from(replica: Str, span: Span) -> Run { Run { replica, first: span.0, last: span.1 } }
+fn run_from(replica: Str, span: Span) -> Run { Run { replica, first: span.0, last: span.1 } }
 
 pub spec fn Counters.covers(self, counter: Int) -> Bool {
   opaque

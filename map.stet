@@ -203,6 +203,14 @@ pub fn NestedMap.summary(self) -> Summary {
   @state.summary()
 }
 
+// Returns just what the maker of a summary lacks, whoever made those edits. Like a snapshot, it may
+// have this replica's latest tags, so save before you send it.
+pub fn NestedMap.answer(self, asker: Summary) -> MapDelta<K, Element> {
+  claim result.is_answer_of(@state, asker)
+
+  @state.answer(asker)
+}
+
 pub fn NestedMap.bookkeeping(self) -> Bookkeeping {
   claim result.counts(@state)
 

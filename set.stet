@@ -134,6 +134,14 @@ pub fn AddWinsSet.summary(self) -> Summary {
   @state.summary()
 }
 
+// Returns just what the maker of a summary lacks, whoever made those edits. Like a snapshot, it may
+// have this replica's latest tags, so save before you send it.
+pub fn AddWinsSet.answer(self, asker: Summary) -> Delta<Element> {
+  claim result.is_answer_of(@state, asker)
+
+  @state.answer(asker)
+}
+
 pub fn AddWinsSet.bookkeeping(self) -> Bookkeeping {
   claim result.counts(@state)
 

@@ -62,6 +62,32 @@ fn Summary.add(edit self, more: ReplicaSummary) {
   if not known.seen.is_empty() { _ = room.put(edit @replicas, more.replica, known) }
 }
 
+internal fn Summary.has(self, tag: Tag) -> Bool {
+  claim result == @has_seen(tag)
+
+  @replicas.get(tag.replica) is some(known) and known.seen.has(tag.counter)
+}
+
+// Returns the tags that are removed here, and that `other` holds live or hasn't seen.
+internal fn Summary.removals_missing_from(self, other: Summary) -> List<Run> {
+  claim every tag: Tag {
+    cover(result, tag) == (@has_removed(tag) and not other.has_removed(tag))
+  }
+
+  @replicas.keys().flat_map(replica => {
+    @removed(replica).without(other.removed(replica)).runs(replica)
+  })
+}
+
+fn Summary.removed(self, replica: Text) -> Counters {
+  claim every tag: Tag {
+    if tag.replica == replica { result.covers(tag.counter) == @has_removed(tag) }
+  }
+
+  known = @replicas.get(replica) else return Counters.new()
+  known.seen.without(known.live)
+}
+
 // The package's claims are written in these terms.
 
 pub spec fn Summary.has_seen(self, tag: Tag) -> Bool {
