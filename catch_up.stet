@@ -22,6 +22,13 @@ pub fn Delta.answer(self, asker: Summary) -> Delta<Item> {
   answer
 }
 
+// Returns where this side stands to the maker of a summary.
+pub fn Delta.standing(self, other: Summary) -> Standing {
+  claim @stands(result, other)
+
+  @summary().standing(other)
+}
+
 fn Delta.additions_missing_from(self, asker: Summary) -> List<Addition<Item>> {
   claim every addition in result { @has_live(addition) and not asker.has_seen(addition.tag) }
   claim every tag: Tag {
@@ -76,4 +83,13 @@ pub spec fn Delta.is_answer_of(self, answerer: Delta<Item>, asker: Summary) -> B
     @has_seen(tag) == answerer.is_news_to(asker, tag)
       and if @has_seen(tag) { @item_at(tag) == answerer.item_at(tag) }
   }
+}
+
+// Whether the maker of a summary would mention a tag in its answer to this side.
+pub spec fn Delta.lacks(self, tag: Tag, other: Summary) -> Bool {
+  (other.has_live(tag) and not @has_seen(tag)) or (other.has_removed(tag) and not @has_removed(tag))
+}
+
+pub spec fn Delta.stands(self, standing: Standing, other: Summary) -> Bool {
+  standing.says(any tag: Tag { @is_news_to(other, tag) }, any tag: Tag { @lacks(tag, other) })
 }

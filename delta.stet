@@ -11,7 +11,7 @@ import json { Json }
 import sorted { Iter, SortedMap }
 import ./room
 import ./seen { Run, Seen, Tag, are_apart, cover }
-import ./summary { Summary }
+import ./summary { Standing, Summary }
 
 // The effect of any number of edits, to a collection of Items.
 pub type Delta<Item: Equal + Copy + Owned> { live: SortedMap<Tag, Item>, seen: Seen }

@@ -5,7 +5,7 @@ import ./delta { Addition, Bookkeeping, CounterExhausted, Delta, TagReused }
 import ./index { is_ascending }
 import ./path_index { Entry, PathIndex, are_in_order }
 import ./seen { Tag }
-import ./summary { Summary }
+import ./summary { Standing, Summary }
 
 pub type MapDelta<K: Key + Ordered + Copy + Owned, Element: Key + Ordered + Copy + Owned> =
   Delta<Entry<K, Element>>
@@ -209,6 +209,13 @@ pub fn NestedMap.answer(self, asker: Summary) -> MapDelta<K, Element> {
   claim result.is_answer_of(@state, asker)
 
   @state.answer(asker)
+}
+
+// Returns where this replica stands to the maker of a summary.
+pub fn NestedMap.standing(self, other: Summary) -> Standing {
+  claim @state.stands(result, other)
+
+  @state.standing(other)
 }
 
 pub fn NestedMap.bookkeeping(self) -> Bookkeeping {

@@ -45,6 +45,9 @@ pub type PlainSummary = summary.PlainSummary
 pub type ReplicaSummary = summary.ReplicaSummary
 pub type Span = counters.Span
 
+// Where one side stands to another: `same`, `ahead`, `behind` or `apart`.
+pub type Standing = summary.Standing
+
 // How much a replica is keeping track of.
 pub type Bookkeeping = delta.Bookkeeping
 

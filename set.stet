@@ -3,7 +3,7 @@
 import ./delta { Addition, Bookkeeping, CounterExhausted, Delta, TagReused }
 import ./index { Index, is_ascending }
 import ./seen { Tag }
-import ./summary { Summary }
+import ./summary { Standing, Summary }
 
 // It can't be copied, since two copies would give the same tag to different additions.
 pub unique type AddWinsSet<Element: Key + Ordered + Copy + Owned> {
@@ -140,6 +140,13 @@ pub fn AddWinsSet.answer(self, asker: Summary) -> Delta<Element> {
   claim result.is_answer_of(@state, asker)
 
   @state.answer(asker)
+}
+
+// Returns where this replica stands to the maker of a summary.
+pub fn AddWinsSet.standing(self, other: Summary) -> Standing {
+  claim @state.stands(result, other)
+
+  @state.standing(other)
 }
 
 pub fn AddWinsSet.bookkeeping(self) -> Bookkeeping {

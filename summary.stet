@@ -20,6 +20,10 @@ type Known { seen: Counters, live: Counters }
     if @live.covers(counter) { @seen.covers(counter) }
   }
 
+// Where one side stands to another. It's `ahead` if only the other lacks something, `behind` if
+// only it does, and `apart` if both do.
+pub type Standing = same | ahead | behind | apart
+
 // Returns a summary in which the tags of `live` are live, and the rest of `seen` are removed.
 internal fn Summary.of(seen: [Run], live: [Run]) -> Summary {
   claim every tag: Tag {
@@ -79,6 +83,36 @@ internal fn Summary.removals_missing_from(self, other: Summary) -> List<Run> {
   })
 }
 
+internal fn Summary.standing(self, other: Summary) -> Standing {
+  claim result.says(@is_news_to(other), other.is_news_to(self))
+
+  match (@has_news_for(other), other.has_news_for(self)) {
+    (false, false) => :same
+    (true, false) => :ahead
+    (false, true) => :behind
+    (true, true) => :apart
+  }
+}
+
+// This doesn't list the runs, since each would have a copy of an identity that came from outside.
+fn Summary.has_news_for(self, other: Summary) -> Bool {
+  claim result == @is_news_to(other)
+
+  @replicas.keys().any(replica => {
+    not @seen(replica).without(other.seen(replica)).is_empty()
+      or not @removed(replica).without(other.removed(replica)).is_empty()
+  })
+}
+
+fn Summary.seen(self, replica: Text) -> Counters {
+  claim every tag: Tag {
+    if tag.replica == replica { result.covers(tag.counter) == @has_seen(tag) }
+  }
+
+  known = @replicas.get(replica) else return Counters.new()
+  known.seen
+}
+
 fn Summary.removed(self, replica: Text) -> Counters {
   claim every tag: Tag {
     if tag.replica == replica { result.covers(tag.counter) == @has_removed(tag) }
@@ -104,3 +138,15 @@ pub spec fn Summary.has_live(self, tag: Tag) -> Bool {
 }
 
 pub spec fn Summary.has_removed(self, tag: Tag) -> Bool { @has_seen(tag) and not @has_live(tag) }
+
+// Whether some tag is seen or removed here, and isn't in `other`.
+internal spec fn Summary.is_news_to(self, other: Summary) -> Bool {
+  any tag: Tag {
+    (@has_seen(tag) and not other.has_seen(tag))
+      or (@has_removed(tag) and not other.has_removed(tag))
+  }
+}
+
+pub spec fn Standing.says(self, other_lacks: Bool, this_lacks: Bool) -> Bool {
+  other_lacks == (self is :ahead | :apart) and this_lacks == (self is :behind | :apart)
+}

@@ -31,7 +31,10 @@ test "a replica or a relay that has every delta lacks nothing" {
   for summary in [bo.summary(), relay.summary()] {
     expect summary.to_plain() == ann.summary().to_plain()
     expect json.encode(ann.answer(summary)) == nothing
+    expect ann.standing(summary) == :same
   }
+
+  expect bo.standing(ann.summary()) == :same and relay.standing(ann.summary()) == :same
 }
 
 test "a new replica is answered with a whole snapshot" {
@@ -42,6 +45,7 @@ test "a new replica is answered with a whole snapshot" {
 test "an answer makes up for a lost removal" {
   (ann, deltas) = anns_list()
   var bo = given("bo", deltas[..3])
+  expect bo.standing(ann.summary()) == :behind and ann.standing(bo.summary()) == :ahead
   answer = ann.answer(bo.summary())
   expect json.encode(answer) == `{"added":[],"seen":[{"replica":"ann","first":2,"last":2}]}`
   expect merged(deltas).answer(bo.summary()).to_plain() == answer.to_plain()
@@ -75,7 +79,7 @@ test "a late and repeated answer doesn't undo what the asker did while it waited
   _ = cy.remove("milk")
   _ = cy.add("eggs")
   for _ in 0..2 { cy.apply(answer) }
-  expect cy.elements() == ["eggs", "tea"]
+  expect cy.elements() == ["eggs", "tea"] and cy.standing(ann.summary()) == :ahead
   expect json.encode(cy.answer(ann.summary()))
     == `{"added":[{"tag":{"replica":"cy","counter":1},"item":"eggs"}],`
       + `"seen":[{"replica":"ann","first":1,"last":1},{"replica":"cy","first":1,"last":1}]}`
@@ -87,6 +91,7 @@ test "maps that each lost a delta agree after a swap" {
   west.apply(east.add(admins, 7))
   _ = east.remove_key(["groups"])
   _ = west.add(admins, 9)
+  expect east.standing(west.summary()) == :apart and west.standing(east.summary()) == :apart
 
   to_west = east.answer(west.summary())
   to_east = west.answer(east.summary())
@@ -111,6 +116,31 @@ test "runs of every counter are compared without counting through them" {
   summary = json.decode<Summary>(
     `{"replicas":[{"replica":"z","seen":[[1,4]],"live":[[5,9223372036854775807]]}]}`
   )
+  expect ann.standing(summary) == :ahead
   expect json.encode(ann.answer(summary))
     == `{"added":[],"seen":[{"replica":"z","first":5,"last":9223372036854775807}]}`
+}
+
+test "a summary can't reveal one tag on two items, though a snapshot does" {
+  var ann = Words.new("ann"), twin = Words.new("ann")
+  _ = (ann.add("milk"), twin.add("tea"))
+  expect ann.standing(twin.summary()) == :same
+  expect json.encode(twin.answer(ann.summary())) == nothing
+  expect ann.apply(twin.snapshot()) fails replicated.TagReused { .. }
+}
+
+test "catching up from one peer doesn't make an old save's identity safe" {
+  var ann = Words.new("ann"), bo = Words.new("bo"), cy = Words.new("cy")
+  saved = ann.snapshot()
+  bo.apply(ann.add("eggs"))
+  cy.apply(ann.add("milk"))
+  cy.apply(ann.remove("milk"))
+
+  // Only Cy knows that the milk's tag has been used.
+  keeps_identity = each(false, true)
+  ann = Words.restore(if keeps_identity { "ann" } else { "ann-2" }, saved)
+  ann.apply(bo.answer(ann.summary()))
+  expect ann.standing(bo.summary()) == :same
+  cy.apply(ann.add("tea"))
+  expect cy.has("tea") == not keeps_identity
 }
