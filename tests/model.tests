@@ -2,7 +2,7 @@
 
 import json { Json }
 import random
-import replicated { AddWinsSet, Bookkeeping, Delta, Entry, MapDelta, NestedMap }
+import replicated { AddWinsSet, Bookkeeping, Delta, Entry, MapDelta, NestedMap, Standing }
 
 type Who = Int where 0 <= it <= 2
 type Keys = List<u8> where it.size <= 3
@@ -104,11 +104,46 @@ fn History.bookkeeping(self) -> Bookkeeping {
   }
 }
 
+// Returns what an asker lacks.
+fn History.answer(self, asker: History) -> History {
+  History {
+    added: @live().filter((id, _) => not asker.added.has(id) and not asker.tombstones.has(id)),
+    tombstones: @tombstones.difference(asker.tombstones),
+  }
+}
+
+fn History.standing(self, other: History) -> Standing {
+  lacks_nothing = other.answer(self) == History {}
+  if @answer(other) == (History {}) {
+    return if lacks_nothing { :same } else { :behind }
+  }
+
+  if lacks_nothing { :ahead } else { :apart }
+}
+
+// Checks that a delta has just the additions and the removals of a message.
+fn expect_same_tags<Item: Equal + Copy + Owned>(
+  replicas: [Text],
+  delta: Delta<Item>,
+  message: History,
+) {
+  plain = delta.to_plain()
+  var seen = Set<(Text, Int)>()
+  for run in plain.seen {
+    for counter in run.first..=run.last { _ = seen.add((run.replica, counter)) }
+  }
+
+  live = Set.of(plain.added.map(addition => (addition.tag.replica, addition.tag.counter)))
+  expect live == Set.of(message.live().map((id, _) => (replicas[id.0], id.1)))
+  expect seen.difference(live) == Set.of(message.tombstones.map(id => (replicas[id.0], id.1)))
+}
+
 fn is_under(entry: Entry<Int, Int>, path: [Int]) -> Bool {
   entry.path.size >= path.size and entry.path[..path.size] == path
 }
 
 // A u8 picks one of the messages so far. It stays on the network, and so may be delivered again.
+// Summaries stay too, so any replica may answer one, however old it is.
 type Step =
   | add(Keys, u8)
   | put(Keys, u8)
@@ -117,6 +152,8 @@ type Step =
   | receive(u8)
   | merge(u8, u8)
   | send_snapshot
+  | ask
+  | answer(u8)
   | restart
 
 fn pick(choice: u8, count: Int) -> Int { count - 1 - Int(choice) % count }
@@ -129,6 +166,7 @@ fn check_map<K: Key + Ordered + Copy + Owned + Json, Element: Key + Ordered + Co
   var maps = List.filled_by(3, who => NestedMap<K, Element>.new(names.replicas[who]))
   var models = List.filled(3, History {})
   var network = [(MapDelta<K, Element>.new(), History {})].list()
+  var summaries = [(maps[0].summary(), History {})].list()
   for (who, step) in steps {
     edit map = maps[who]
     edit model = models[who]
@@ -167,6 +205,13 @@ fn check_map<K: Key + Ordered + Copy + Owned + Json, Element: Key + Ordered + Co
         network.push(both)
       }
       :send_snapshot => network.push((map.snapshot(), model))
+      :ask => summaries.push((map.summary(), model))
+      :answer(choice) => {
+        (summary, asker) = summaries[pick(choice, summaries.size)]
+        expect map.standing(summary) == model.standing(asker)
+        expect_same_tags(names.replicas, map.answer(summary), model.answer(asker))
+        network.push((map.answer(summary), model.answer(asker)))
+      }
       :restart => map = NestedMap.restore(names.replicas[who], map.snapshot())
     }
 
@@ -216,7 +261,15 @@ fn expect_map_agrees<K: Key + Ordered + Copy + Owned + Json, Element: Key + Orde
 }
 
 // A set is modeled as the top of a map.
-type SetStep = add(u8) | remove(u8) | clear | receive(u8) | send_snapshot | restart
+type SetStep =
+  | add(u8)
+  | remove(u8)
+  | clear
+  | receive(u8)
+  | send_snapshot
+  | ask
+  | answer(u8)
+  | restart
 
 fn check_set<K, Element: Key + Ordered + Copy + Owned + Json>(
   names: Names<K, Element>,
@@ -225,6 +278,7 @@ fn check_set<K, Element: Key + Ordered + Copy + Owned + Json>(
   var sets = List.filled_by(3, who => AddWinsSet<Element>.new(names.replicas[who]))
   var models = List.filled(3, History {})
   var network = [(Delta<Element>.new(), History {})].list()
+  var summaries = [(sets[0].summary(), History {})].list()
   for (who, step) in steps {
     edit set = sets[who]
     edit model = models[who]
@@ -246,6 +300,13 @@ fn check_set<K, Element: Key + Ordered + Copy + Owned + Json>(
         model.learn(history)
       }
       :send_snapshot => network.push((set.snapshot(), model))
+      :ask => summaries.push((set.summary(), model))
+      :answer(choice) => {
+        (summary, asker) = summaries[pick(choice, summaries.size)]
+        expect set.standing(summary) == model.standing(asker)
+        expect_same_tags(names.replicas, set.answer(summary), model.answer(asker))
+        network.push((set.answer(summary), model.answer(asker)))
+      }
       :restart => set = AddWinsSet.restore(names.replicas[who], set.snapshot())
     }
 
@@ -285,15 +346,17 @@ test "maps agree with the model, whatever the identities, keys and elements" (
 // Generated lists are short, and mostly edits. These runs are long, and mostly deliveries.
 fn long_run(seed: u64, spread: Int) -> List<(Who, Step)> {
   var rng = random.new(seed), steps = List<(Who, Step)>()
-  for _ in 0..400 {
+  for _ in 0..460 {
     keys: Keys = List.filled_by(rng.below(4), _ => u8(rng.below(spread)))
-    step: Step = match rng.below(20) {
+    step: Step = match rng.below(23) {
       0..=4 => :add(keys, u8(rng.below(spread)))
       5 => :put(keys, u8(rng.below(spread)))
       6 => :remove(keys, u8(rng.below(spread)))
       7 => :remove_key(keys)
       8 => :merge(u8(rng.below(30)), u8(rng.below(256)))
       9 => if rng.below(2) == 0 { :send_snapshot } else { :restart }
+      10 => :ask
+      11 | 12 => :answer(u8(rng.below(4)))
       else => :receive(u8(rng.below(30)))
     }
 
