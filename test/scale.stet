@@ -2,7 +2,7 @@
 // how long each took. An argument sets the number of items.
 import json
 import random
-import replicated { AddWinsSet, Bookkeeping, Delta, MapDelta, NestedMap }
+import replicated { AddWinsSet, Bookkeeping, Delta, MapDelta, NestedMap, Summary }
 
 fn timed<E>(title: Str, work: fn() fails E) fails E {
   start = Clock.monotonic()
@@ -61,6 +61,13 @@ fn many_replicas(count: Int) {
   )
 
   verify(hub.bookkeeping().replicas == count, "every replica")
+  timed("set: catch up with that many replicas", () => {
+    summary = hub.summary()
+    verify(
+      hub.standing(summary) == :same and hub.answer(summary).to_plain().seen.is_empty(),
+      "no news",
+    )
+  })
 }
 
 fn shuffled_map(count: Int) {
@@ -77,10 +84,76 @@ fn shuffled_map(count: Int) {
   verify(bo.is_empty() and bo.bookkeeping().gaps == 0, "an empty map")
 }
 
+// A map of 200,000 members loses one delta.
+fn one_lost_delta() {
+  var a = NestedMap<Text, Text>.new("server-a"), b = NestedMap<Text, Text>.new("server-b")
+  for n in 0..200_000 { b.apply(a.add(["groups", "g{n % 20}", "m{n}"], "up")) }
+  lost = json.encode(a.put(["groups", "g1", "m1"], "down"))
+  timed("map: catch up on one lost delta", () => {
+    message = json.encode(b.summary())
+    verify(
+      message == `{"replicas":[{"replica":"server-a","seen":[[1,200000]],"live":[[1,200000]]}]}`,
+      "one run",
+    )
+    summary = json.decode<Summary>(message)
+    verify(a.standing(summary) == :ahead, "server-a to be ahead")
+    verify(json.encode(a.answer(summary)) == lost, "the lost delta")
+    verify(message.size == 77 and lost.size == 216, "small messages")
+  })
+}
+
+// Each replica removes every other element, so their live tags are as scattered as can be.
+fn scattered_tags(count: Int) {
+  var ann = AddWinsSet<Int>.new("ann"), bo = AddWinsSet<Int>.new("bo")
+  for n in 0..count { bo.apply(ann.add(n)) }
+  for n in 0..count {
+    _ = if n % 2 == 0 { ann.remove(n) } else { bo.remove(n) }
+  }
+
+  timed("set: catch up on scattered tags", () => {
+    verify(ann.standing(bo.summary()) == :apart, "them to be apart")
+    ann.apply(bo.answer(ann.summary()))
+    bo.apply(ann.answer(bo.summary()))
+  })
+
+  verify(ann.is_empty() and ann.standing(bo.summary()) == :same, "the same empty sets")
+}
+
+// No replica would write these. Each would show work that grows with the square of its size.
+fn awkward_summaries(count: Int) {
+  runs = List.filled_by(count, n => "[{2 * (count - n)},{2 * (count - n)}]")
+  answer_awkward("runs in reverse", [listing("z", runs.join(","))])
+  answer_awkward("a repeated identity", runs.map(run => listing("z", run)))
+  answer_awkward("a long identity", [listing("z".repeat(10 * count), runs.join(","))])
+  answer_awkward("many identities", runs.map(run => listing(run, run)))
+  answer_awkward(
+    "overlaps",
+    runs.map(run => listing("z", run)) + runs.map(_ => listing("z", "[1,{2 * count}]")),
+  )
+}
+
+fn listing(replica: Str, live: Str) -> Text {
+  "\{\"replica\":\"{replica}\",\"seen\":[],\"live\":[{live}]}"
+}
+
+fn answer_awkward(title: Str, listings: [Text]) {
+  var ann = AddWinsSet<Int>.new("ann")
+  only = ann.add(0)
+  message = "\{\"replicas\":[{listings.join(",")}]}"
+  timed("summary: {title}", () => {
+    summary = json.decode<Summary>(message)
+    verify(ann.standing(summary) == :apart, "them to be apart")
+    verify(ann.answer(summary).to_plain() == only.to_plain(), "one addition")
+  })
+}
+
 fn main() {
   count = if Env.args() is [size] { size.to_int() else panic("expected a number") } else { 100_000 }
   shuffled_set(count)
   late_removals(count)
   many_replicas(count)
   shuffled_map(count)
+  one_lost_delta()
+  scattered_tags(count)
+  awkward_summaries(count)
 }
