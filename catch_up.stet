@@ -46,7 +46,16 @@ fn Delta.live_runs(self) -> List<Run> {
   claim every tag: Tag { cover(result, tag) == (@item_at(tag) is not none) }
 
   var runs = List<Run>()
-  for entry in @live.iter() { push_tag(edit runs, entry.key) }
+  spec all = @live.entries()
+  for at, entry in @live.iter() {
+    invariant identical(_rest.remaining(), all[at..])
+    invariant every tag: Tag {
+      cover(runs, tag) == any done in all[..at] { done.key == tag }
+    }
+
+    push_tag(edit runs, entry.key)
+  }
+
   runs
 }
 

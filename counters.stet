@@ -82,7 +82,7 @@ pub fn Counters.without(self, other: Counters) -> Counters {
   }
 
   var tags = copy @tags
-  for run in other.tags.runs() { tags.remove(run) }
+  tags.remove_all(other.tags.runs())
   Counters { tags }
 }
 
@@ -96,11 +96,13 @@ pub spec fn Counters.covers(self, counter: Int) -> Bool {
 }
 
 pub spec fn is_in(counter: Int, spans: [Span]) -> Bool {
+  opaque
   any span in spans { span.0 <= counter <= span.1 }
 }
 
 // Whether the spans are in ascending order, and no two overlap or touch.
 pub spec fn are_tidy(spans: [Span]) -> Bool {
+  opaque
   every later in 0..spans.size {
     every earlier in 0..later { spans[earlier].1 + 1 < spans[later].0 }
   }

@@ -14,11 +14,19 @@ pub data ReplicaSummary { replica: Text, seen: List<Span>, live: List<Span> }
 pub fn Summary.to_plain(self) -> PlainSummary {
   claim result.describes(self) and result.is_tidy()
 
-  replicas = @replicas.iter().map((replica, known) => {
-    ReplicaSummary { replica, seen: known.seen.spans(), live: known.live.spans() }
-  })
+  plain = PlainSummary {
+    replicas: @replicas.iter().map((replica, known) => known.to_plain(replica)),
+  }
 
-  PlainSummary { replicas }
+  proof listing_describes(plain, self)
+  proof listing_is_tidy(plain, self)
+  plain
+}
+
+fn Known.to_plain(self, replica: Str) -> ReplicaSummary {
+  claim result.shows(replica, self)
+
+  ReplicaSummary { replica, seen: @seen.spans(), live: @live.spans() }
 }
 
 // Reads a summary from plain data, which may be unsorted, overlap or repeat an identity. A tag in

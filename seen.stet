@@ -160,8 +160,22 @@ pub fn Seen.add_all(edit self, runs: [Run]) {
   for run in runs { @add(run) }
 }
 
+pub fn Seen.remove_all(edit self, runs: [Run]) {
+  claim every tag: Tag {
+    @covers(tag) == ((old self).covers(tag) and not cover(runs, tag))
+  }
+
+  for at, run in runs {
+    invariant every tag: Tag {
+      @covers(tag) == ((old self).covers(tag) and not cover(runs[..at], tag))
+    }
+
+    @remove(run)
+  }
+}
+
 // Takes out a run's tags, which may shorten or split the runs that it overlaps.
-pub fn Seen.remove(edit self, run: Run) {
+fn Seen.remove(edit self, run: Run) {
   claim every tag: Tag {
     @covers(tag) == ((old self).covers(tag) and not run.has(tag))
   }

@@ -1,6 +1,6 @@
 // Summaries, which say what a replica has, so that another can work out what it lacks.
 
-part plain_summary
+part plain_summary, proofs/summary
 
 import bytes { Bytes }
 import json { Json }
@@ -78,9 +78,17 @@ internal fn Summary.removals_missing_from(self, other: Summary) -> List<Run> {
     cover(result, tag) == (@has_removed(tag) and not other.has_removed(tag))
   }
 
-  @replicas.keys().flat_map(replica => {
-    @removed(replica).without(other.removed(replica)).runs(replica)
-  })
+  @identities().flat_map(replica => @removals_of(replica, other))
+}
+
+// Returns those of `removals_missing_from` that are one replica's tags.
+fn Summary.removals_of(self, replica: Text, other: Summary) -> List<Run> {
+  claim every tag: Tag {
+    cover(result, tag)
+      == (tag.replica == replica and @has_removed(tag) and not other.has_removed(tag))
+  }
+
+  @removed(replica).without(other.removed(replica)).runs(replica)
 }
 
 internal fn Summary.standing(self, other: Summary) -> Standing {
@@ -98,10 +106,29 @@ internal fn Summary.standing(self, other: Summary) -> Standing {
 fn Summary.has_news_for(self, other: Summary) -> Bool {
   claim result == @is_news_to(other)
 
-  @replicas.keys().any(replica => {
-    not @seen(replica).without(other.seen(replica)).is_empty()
-      or not @removed(replica).without(other.removed(replica)).is_empty()
-  })
+  @identities().any(replica => @has_news_of(replica, other))
+}
+
+fn Summary.has_news_of(self, replica: Text, other: Summary) -> Bool {
+  claim result == any tag: Tag { tag.replica == replica and @knows_more_of(tag, other) }
+
+  unseen = @seen(replica).without(other.seen(replica))
+  unremoved = @removed(replica).without(other.removed(replica))
+  prove every counter: Int {
+    if unseen.covers(counter) or unremoved.covers(counter) {
+      @knows_more_of(Tag { replica, counter }, other)
+    }
+  }
+
+  not unseen.is_empty() or not unremoved.is_empty()
+}
+
+fn Summary.identities(self) -> List<Text> {
+  claim every tag: Tag {
+    if @has_seen(tag) { result.has(tag.replica) }
+  }
+
+  @replicas.keys()
 }
 
 fn Summary.seen(self, replica: Text) -> Counters {
@@ -139,12 +166,12 @@ pub spec fn Summary.has_live(self, tag: Tag) -> Bool {
 
 pub spec fn Summary.has_removed(self, tag: Tag) -> Bool { @has_seen(tag) and not @has_live(tag) }
 
-// Whether some tag is seen or removed here, and isn't in `other`.
 internal spec fn Summary.is_news_to(self, other: Summary) -> Bool {
-  any tag: Tag {
-    (@has_seen(tag) and not other.has_seen(tag))
-      or (@has_removed(tag) and not other.has_removed(tag))
-  }
+  any tag: Tag { @knows_more_of(tag, other) }
+}
+
+internal spec fn Summary.knows_more_of(self, tag: Tag, other: Summary) -> Bool {
+  (@has_seen(tag) and not other.has_seen(tag)) or (@has_removed(tag) and not other.has_removed(tag))
 }
 
 pub spec fn Standing.says(self, other_lacks: Bool, this_lacks: Bool) -> Bool {
