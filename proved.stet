@@ -2,14 +2,15 @@
 // the outcome. This file is only here for its proofs, and the package's users can't import it.
 // Its parts in laws/ are about whole groups of replicas, and about panics.
 
-part laws/group, laws/network, laws/panics, laws/replica, laws/settling
+part laws/catching_up, laws/group, laws/network, laws/panics, laws/replica, laws/settling
 
 import bytes
 import json
 import ./index { is_ascending }
 import ./path_index { are_in_order }
 import ./replicated {
-  AddWinsSet, CounterExhausted, Delta, Entry, MapDelta, NestedMap, PlainDelta, Tag, TagReused,
+  AddWinsSet, CounterExhausted, Delta, Entry, MapDelta, NestedMap, PlainDelta, PlainSummary,
+  Standing, Summary, Tag, TagReused,
 }
 import ./seen { fewest_runs_are_unique }
 

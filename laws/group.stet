@@ -27,6 +27,8 @@ pub type Step<Edit> =
   | make(Int, Edit)
   | deliver(Int, Int)
   | send_snapshot(Int)
+  | send_answer(Int, Summary)
+  | send_relays_answer(Int, Summary)
   | send_merged(Int, Int)
   | send_through_plain_form(Int)
 
@@ -72,6 +74,8 @@ fn Group.perform(edit self, step: Step<R.Edit>) {
     :make(who, change) => @make(who, change)
     :deliver(who, which) => @deliver(who, which)
     :send_snapshot(who) => @send_snapshot(who)
+    :send_answer(who, asker) => @send_answer(who, asker)
+    :send_relays_answer(which, asker) => @send_relays_answer(which, asker)
     :send_merged(first, second) => @send_merged(first, second)
     :send_through_plain_form(which) => @send_through_plain_form(which)
   }
@@ -142,6 +146,18 @@ fn Group.send_snapshot(edit self, who: Int) {
   require 0 <= who < @members.size
 
   @relay(@members[who].snapshot())
+}
+
+fn Group.send_answer(edit self, who: Int, asker: Summary) {
+  require 0 <= who < @members.size
+
+  @relay(@members[who].answer(asker))
+}
+
+fn Group.send_relays_answer(edit self, which: Int, asker: Summary) {
+  require 0 <= which < @sent.size
+
+  @relay(@sent[which].answer(asker))
 }
 
 fn Group.send_merged(edit self, first: Int, second: Int) fails TagReused {

@@ -51,6 +51,29 @@ pub fn maps_take_any_delta(edit map: Lists, call: Call<Entry<Text, Text>>) {
   }
 }
 
+pub type Arrival = as_json(Text) | as_bytes(List<u8>) | as_plain(PlainSummary)
+
+pub fn any_summary_is_read(arrival: Arrival) -> Summary? {
+  claim never panics except [table_is_full]
+  claim terminates
+
+  match arrival {
+    :as_json(text) => json.decode<Summary>(text)
+    :as_bytes(message) => bytes.try_decode<Summary>(message)
+    :as_plain(plain) => Summary.from_plain(plain)
+  }
+}
+
+pub fn any_summary_is_answered(set: Words, map: Lists, relay: Delta<Text>, summary: Summary) {
+  claim never panics except [table_is_full]
+  claim terminates
+
+  _ = (set.summary(), set.answer(summary), set.standing(summary))
+  _ = (map.summary(), map.answer(summary), map.standing(summary))
+  _ = (relay.summary(), relay.answer(summary), relay.standing(summary))
+  _ = (summary.to_plain(), json.encode(summary), bytes.encode(summary))
+}
+
 pub type SetEdit = add(Text) | remove(Text) | clear
 
 pub fn edit_set(edit set: Words, change: SetEdit) -> Delta<Text> {

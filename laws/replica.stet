@@ -13,6 +13,7 @@ pub trait Replica: Owned {
   restore(name: Str, snapshot: Delta<Self.Item>) -> Self
   restart(edit self, snapshot: Delta<Self.Item>)
   snapshot(self) -> Delta<Self.Item>
+  answer(self, asker: Summary) -> Delta<Self.Item>
   make(edit self, change: Self.Edit) -> Delta<Self.Item> fails CounterExhausted
   apply(edit self, delta: Delta<Self.Item>) fails TagReused
 }
@@ -31,6 +32,7 @@ pub SetReplica is Replica {
 
   fn restart(edit self, snapshot: Delta<Text>) { @set = Words.restore(@set.replica, snapshot) }
   fn snapshot(self) -> Delta<Text> { @set.snapshot() }
+  fn answer(self, asker: Summary) -> Delta<Text> { @set.answer(asker) }
 
   fn make(edit self, change: SetEdit) -> Delta<Text> fails CounterExhausted {
     edit_set(edit @set, change)
@@ -56,6 +58,7 @@ pub MapReplica is Replica {
   }
 
   fn snapshot(self) -> MapDelta<Text, Text> { @map.snapshot() }
+  fn answer(self, asker: Summary) -> MapDelta<Text, Text> { @map.answer(asker) }
 
   fn make(edit self, change: MapEdit) -> MapDelta<Text, Text> fails CounterExhausted {
     edit_map(edit @map, change)
