@@ -17,7 +17,7 @@ stet new "$work/app" tool empty > /dev/null
 cd "$work/app"
 stet add "$package" you/replicated > /dev/null
 cat > src/main.stet <<END
-import you/replicated { AddWinsSet, Delta, MapDelta, NestedMap }
+import you/replicated { AddWinsSet, Delta, MapDelta, NestedMap, Standing, Summary }
 
 pub data Product { name: Text, grams: Int }
 Product is Ordered
@@ -69,6 +69,20 @@ pub fn relay(
   claim succeeds and result.0.means_the_same_as(of_set) and result.1.means_the_same_as(of_map)
 
   (Delta.from_plain(of_set.to_plain()), Delta.from_plain(of_map.to_plain()))
+}
+
+pub fn catch_up_set(edit set: AddWinsSet<Element>, peer: AddWinsSet<Element>) -> Standing {
+  claim succeeds and result is :same | :ahead
+
+  set.apply(peer.answer(Summary.from_plain(set.summary().to_plain())))
+  set.standing(peer.summary())
+}
+
+pub fn catch_up_map(edit map: NestedMap<K, Element>, peer: NestedMap<K, Element>) -> Standing {
+  claim succeeds and result is :same | :ahead
+
+  map.apply(peer.answer(map.summary()))
+  map.standing(peer.summary())
 }
 
 fn main() {}
