@@ -30,6 +30,8 @@ None.
 - Comparisons are the types' own `==` and `<`, and not functions that are passed in.
 - A map's key exists only while some element is at it or beneath it.
 - A delta that would put one live tag on two items is refused, and changes nothing.
+- Entries needn't be printable whole, nor they or the bookkeeping counts be encodable whole. Their
+  fields serve.
 - Listing keys may visit all that's beneath the path.
 - Adding an element that's already there is an edit. It replaces the additions of it that the replica
   had seen, and so survives a concurrent removal.

@@ -34,17 +34,66 @@ fn main() {
 
 demo/main.stet is a longer example. Build it with `stet build demo/main.stet -o tmp/demo`.
 
+## Catching up
+A replica that may have missed something sends a *summary* of what it has. Any other side can
+*answer* that with just what the asker lacks, whoever made those edits.
+
+```stet
+import json
+import you/replicated { AddWinsSet, Delta, Summary }
+
+fn main() {
+  var ann = AddWinsSet<Text>.new("ann"), bo = AddWinsSet<Text>.new("bo")
+  for name in ["milk", "eggs", "tea"] { bo.apply(ann.add(name)) }
+
+  // Both of these deltas are lost.
+  _ = ann.remove("eggs")
+  _ = bo.add("jam")
+
+  // Bo sends his summary. A real Ann saves before she sends her answer.
+  request = json.encode(bo.summary())
+  summary = json.decode<Summary>(request)
+  Console.print("{ann.standing(summary)}")  // apart
+  reply = json.encode(ann.answer(summary))
+  bo.apply(json.decode<Delta<Text>>(reply))
+  Console.print("{ann.standing(bo.summary())}")  // behind
+
+  // Then Ann asks Bo.
+  ann.apply(bo.answer(ann.summary()))
+  Console.print("{ann.standing(bo.summary())} {ann.elements()}")  // same ["jam", "milk", "tea"]
+}
+```
+
+Sets and maps have these three calls. So do deltas, so that a relay which only merges them can take
+part. None changes anything or can fail, and nothing is kept for a peer.
+- `summary()` returns a `Summary` of which tags have been seen, and which of those are live. It holds
+  no keys or elements, and doesn't say who made it.
+- `answer(summary)` returns each addition that's live here and that the asker hasn't seen, and each
+  tag that's removed here and that the asker holds live or hasn't seen. That's an ordinary delta,
+  which may come late or twice, be merged, or go to a replica that didn't ask.
+- `standing(summary)` returns a `Standing`. It's `:same` if neither side lacks anything that the other
+  could answer with, `:ahead` if only the other does, `:behind` if only this one does, or `:apart`.
+
+Catching up has these limits:
+- **Save before you send an answer,** as with a snapshot.
+- **A summary grows as live tags become scattered.** It's 77 bytes of JSON for one replica's 200,000
+  additions, and over a megabyte once every other one has been removed.
+- **A summary can't reveal one tag on two items.** Two replicas that differ only in that stand the
+  same, and accept each other's answers, where a snapshot would fail with `TagReused`.
+- **Catching up from one peer doesn't make it safe to keep the identity of a save that's out of
+  date,** since another peer may have later tags of yours. Restore it under a new identity.
+
 ## What you bring
 - **Key and element types** that have `==` and `<`, such as text, integers, tuples, lists, or a
   record that says `is Ordered`. A variant can't be ordered, so store its name. Floats can't be keys.
 - **An identity for each replica,** as text that no other replica has ever used.
 - **A counter that never goes backwards.** It's part of the snapshot, so after an edit, save the
-  snapshot (or add the delta to a log) *before* you send anything, whether a delta or a snapshot.
-  Otherwise an addition that's made after a crash can be silently lost. If a save may be out of
-  date, restore it under a new identity. A replica can't be copied, since the copy would share its
-  counter. Nothing stops you restoring one identity twice, so keep only one of them.
-- **Delivery.** Get every delta to every replica in the end. If some may have been lost, send a
-  snapshot. Peers are trusted: a forged delta can remove anything.
+  snapshot (or add the delta to a log) *before* you send anything, whether a delta, a snapshot or
+  an answer. Otherwise an addition that's made after a crash can be silently lost. If a save may be
+  out of date, restore it under a new identity. A replica can't be copied, since the copy would share
+  its counter. Nothing stops you restoring one identity twice, so keep only one of them.
+- **Delivery.** Get every delta to every replica in the end. If some may have been lost, catch up
+  or send a snapshot. Peers are trusted: a forged delta can remove anything.
 
 ## Calls
 | `AddWinsSet<Element>` | `NestedMap<K, Element>` | What it does |
@@ -77,6 +126,10 @@ in its delta. That's some microseconds for a small delta in a replica of a milli
 a second for a snapshot of that size, even one with nothing new. `keys` visits every path beneath
 the one it's given, which is about 30 ms for a million.
 
+`summary`, `answer` and `standing` pass over the live tags and the runs of both sides, and never over
+every counter in a run. Each takes 5 to 25 ms when a map of 200,000 members from one replica has
+lost a delta, and up to half a second if it has 100,000 identities or scattered live tags.
+
 ## The plain form
 `delta.to_plain()` returns a `PlainDelta`, which is public data, and `Delta.from_plain(plain)` reads
 it back. The json and bytes modules use that form for you, if they can write your own types.
@@ -90,14 +143,23 @@ it back. The json and bytes modules use that form for you, if they can write you
 
 A tag that's in `seen` and not in `added` has been removed. A set's `item` is just the element.
 
+A summary travels in the same way, as a `PlainSummary`, by `to_plain` and `Summary.from_plain`.
+
+```json
+{"replicas": [{"replica": "ann", "seen": [[1, 3]], "live": [[1, 1], [3, 3]]}]}
+```
+
+Each pair is a run's first and last counter. Identities and runs are written in ascending order, runs
+are as few as can be, and an identity with nothing seen is left out. What's read needn't be so tidy.
+
 ## What's proved
 The laws that span several calls are in proved.stet and laws/, and are proved for keys and elements
 of Text. Each function's own claims are proved for Text or for Int. If your own claims rely on
 them, your program proves them again for its types, which slow/importers.sh tries for six pairs.
 
 Take any number of replicas that keep to "What you bring", and that edit, deliver, merge, send
-snapshots and are restored in any order, with deltas repeated or lost. One that keeps its identity
-is restored from a save that knows of every addition that it made.
+snapshots, answer any summaries and are restored in any order, with deltas repeated or lost. One that
+keeps its identity is restored from a save that knows of every addition that it made.
 - No call fails with `TagReused`. No two additions get the same tag, and no counter is skipped.
 - Replicas that have had every delta hold the same state, and have no gaps.
 - Their deltas never put one tag on two items, which the next two laws ask for.
@@ -114,6 +176,18 @@ Of deltas and edits:
   snapshot's state.
 - JSON and bytes carry a `PlainDelta` unchanged.
 
+Of catching up:
+- A summary, an answer and a standing are exactly what "Catching up" says, and none can fail.
+- Applying an answer leaves the asker just as the answerer's snapshot from that moment would, even
+  if it has edited or applied other deltas since its summary. That leaves out a snapshot that would
+  fail with `TagReused`. Any two replicas that swap summaries and answers then stand the same.
+- An answer holds nothing that the summary knew. Whatever the summary, and wherever the answer is
+  applied, it removes only what the answerer knew to be removed.
+- Unless one tag is on two items, a side is `behind` or `apart` just when the other's snapshot would
+  change it.
+- A summary means the same after `to_plain` and `from_plain`, and its plain form is as tidy as is
+  said above. JSON and bytes carry a `PlainSummary` unchanged.
+
 Of reading a replica:
 - `has`, `elements`, `has_key`, `keys`, `entries` and `is_empty` show exactly what's live. Each
   listing is in ascending order with no repeats, and `size` is the length of `elements`.
@@ -126,6 +200,8 @@ Of bad input:
 - Reading any JSON, bytes or plain data as a delta can't panic or loop forever. Nor can applying,
   merging, writing or restoring from any delta, or any edit or read of a replica. That leaves out
   running out of memory, and a table of 2^48 entries.
+- The same goes for reading anything as a summary, and for making, writing, answering or finding the
+  standing to any summary.
 
 A whole-project `stet prove` prints "Not proved, since this program doesn't build their code" for
 some proof steps. Those are in functions that the demo or a script doesn't call, and the note is
@@ -139,11 +215,14 @@ is new, that a save is up to date or that a peer is honest, and the first three 
 ## What's only tested
 - The laws for keys and elements of other types, such as a record. Three replicas are compared with
   a model that keeps its tombstones.
-- That a `Delta` reads back the same when you give it straight to the json or bytes module.
+- That a `Delta` or a `Summary` reads back the same when you give it straight to json or bytes.
 - That a replica can keep its identity after a crash that loses edits which it hadn't saved or sent.
 - That the compiler refuses to copy a replica, or to change its identity (test/misuse.sh).
 - Time. test/small_calls.stet fails if a small edit, delta or read takes over 10 times as long in a
   replica that's 200 times as large. test/scale.stet checks the answers after large and badly
-  ordered deliveries, and only prints their times.
+  ordered deliveries, and to large and awkward summaries, and only prints their times. A test would
+  never end if catching up counted through a run.
 - Memory. The proofs are about a replica's state and index, and wouldn't notice something kept
   beside them. A test checks that an emptied replica's bytes don't depend on how much it once held.
+  Another checks that a summary doesn't keep a copy of an identity for each run.
+- That this page's examples print what their comments say (test/readme.sh).
