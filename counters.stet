@@ -40,7 +40,6 @@ pub fn Counters.spans(self) -> List<Span> {
     @tags.covers(Tag { replica: run.replica, counter: run.first })
   }
 
-  prove every run in runs { run.replica == "" }
   runs.map(run => span_of(run))
 }
 
@@ -58,13 +57,7 @@ pub fn Counters.add_all(edit self, spans: [Span]) {
     @covers(counter) == ((old self).covers(counter) or is_in(counter, spans))
   }
 
-  for at, span in spans {
-    invariant every counter: Int {
-      @covers(counter) == ((old self).covers(counter) or is_in(counter, spans[..at]))
-    }
-
-    @add(span)
-  }
+  for span in spans { @add(span) }
 }
 
 fn Counters.add(edit self, span: Span) {

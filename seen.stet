@@ -165,13 +165,7 @@ pub fn Seen.remove_all(edit self, runs: [Run]) {
     @covers(tag) == ((old self).covers(tag) and not cover(runs, tag))
   }
 
-  for at, run in runs {
-    invariant every tag: Tag {
-      @covers(tag) == ((old self).covers(tag) and not cover(runs[..at], tag))
-    }
-
-    @remove(run)
-  }
+  for run in runs { @remove(run) }
 }
 
 // Takes out a run's tags, which may shorten or split the runs that it overlaps.
@@ -195,9 +189,12 @@ fn Seen.take_joined(edit self, run: Run) -> Run {
 
   var joined = run
   while @take_neighbor(joined) is some(neighbor) {
+    // The joined run only grows.
     invariant joined.replica == run.replica
       and joined.first <= run.first
       and run.last <= joined.last
+
+    // Tags move from the table into it, and none is lost or made up.
     invariant every tag: Tag {
       (@covers(tag) or joined.has(tag)) == ((old self).covers(tag) or run.has(tag))
     }

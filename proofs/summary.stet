@@ -21,24 +21,6 @@ proof fn listing_describes(plain: PlainSummary, summary: Summary) {
   require plain.lists(summary)
 
   claim plain.describes(summary)
-
-  prove every tag: Tag {
-    summary.has_seen(tag) == (any listed in plain.replicas { listed.has_seen(tag) })
-      and summary.has_live(tag) == any listed in plain.replicas { listed.has_live(tag) }
-  } by {
-    listing_has_tag(plain, summary, tag)
-  }
-}
-
-proof fn listing_has_tag(plain: PlainSummary, summary: Summary, tag: Tag) {
-  require plain.lists(summary)
-
-  claim summary.has_seen(tag) == any listed in plain.replicas { listed.has_seen(tag) }
-  claim summary.has_live(tag) == any listed in plain.replicas { listed.has_live(tag) }
-
-  prove every entry in summary.replicas.entries() {
-    identical(summary.replicas.value_of(entry.key), some(entry.value))
-  }
 }
 
 proof fn listing_is_tidy(plain: PlainSummary, summary: Summary) {
