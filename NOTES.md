@@ -46,5 +46,7 @@ None.
   run ends before it starts.
 - A summary can't reveal one tag on two items. Two such replicas can stand the same, and each accepts
   the other's answer where it would refuse the other's snapshot.
+- An answer names an identity in each run, as any delta does, where a summary names it once. So if
+  the answerer knows a very long identity, an answer can be far larger than the summary.
 - Neither a delta nor a summary says which set or map it's for. The caller keeps those apart.
 - An identity that has ever added something is remembered for good, as one run.
