@@ -16,7 +16,8 @@ None.
    counters for each replica and each gap, and a gap closes when the missing deltas arrive.
 7. A delta means the same after a trip through its plain form.
 8. Nothing that arrives as a delta or a summary can cause a panic or a hang.
-9. A small edit or delta stays quick, however large the replica is.
+9. A small edit or delta stays quick, however large the replica is. Going back is the one edit that
+   may pass over all that's live, here and in its snapshot.
 10. A program that imports the package can prove its own claims from the package's.
 11. Applying an answer leaves the asker just as the answerer's snapshot from that moment would, even
     if the asker has edited or applied other deltas since it made its summary. So two replicas that
@@ -25,6 +26,10 @@ None.
     what the answerer knew to be removed.
 13. Making a summary, an answer or a standing changes nothing and can't fail. Each may pass over the
     live tags and the runs of both sides, but never over every counter that a run spans.
+14. After going back, a replica holds just what the snapshot holds. So does any replica that stood
+    the same as it beforehand, once it applies the delta, unless the two had one tag on two items.
+15. Going back leaves alone an element that's both here and in the snapshot, and its delta doesn't
+    mention it. If it fails, it changes nothing.
 
 ## Other rules that a user would notice
 - Comparisons are the types' own `==` and `<`, and not functions that are passed in.
@@ -38,7 +43,7 @@ None.
 - Removing what isn't there succeeds, and returns a delta that changes nothing.
 - Deltas take effect as they arrive, and none waits for an earlier one. So an element can show for a
   while on a replica that hasn't yet had the delta that removed or replaced one of its additions.
-- A replica that's given one of its own tags that it didn't know moves its counter past that tag.
+- A replica that applies one of its own tags that it didn't know moves its counter past that tag.
 - A plain delta may be unsorted, have repeats, or leave an addition's tag out of `seen`. It's refused
   if a list is missing, a counter is below 1, a run ends before it starts, or a tag has two items.
 - A plain summary may be unsorted, overlap, or repeat an identity. A tag in any live run is live, and
@@ -46,7 +51,11 @@ None.
   run ends before it starts.
 - A summary can't reveal one tag on two items. Two such replicas can stand the same, and each accepts
   the other's answer where it would refuse the other's snapshot.
-- An answer names an identity in each run, as any delta does, where a summary names it once. So if
-  the answerer knows a very long identity, an answer can be far larger than the summary.
+- An identity's length has no limit. An answer names one in each run, as any delta does, where a
+  summary names it once. So with a very long identity, an answer can be far larger than the summary.
+- Going back adds each missing element once, under a new tag of the replica's own. It takes in none
+  of the snapshot's tags, so a snapshot is never refused for one tag on two items.
+- Those new tags also come after any of the replica's own that only the snapshot knows, which leaves
+  a gap until those arrive. If nothing is missing, the counter stays where it was.
 - Neither a delta nor a summary says which set or map it's for. The caller keeps those apart.
 - An identity that has ever added something is remembered for good, as one run.
