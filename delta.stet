@@ -4,7 +4,7 @@
 // To a delta, each tag is unseen, live or removed, and a merge only moves it forward in that order.
 // A removed tag is one that's seen and isn't live, so it takes no room of its own.
 
-part catch_up, plain, proofs/delta
+part catch_up, go_back, plain, proofs/delta
 
 import bytes { Bytes }
 import json { Json }
@@ -39,7 +39,7 @@ TagReused is Shown {
   }
 }
 
-// A replica's counter has reached the largest Int, which in practice takes a forged delta.
+// A replica's counter would pass the largest Int, which in practice takes a forged delta.
 pub data CounterExhausted {}
 
 CounterExhausted is Shown {
@@ -81,9 +81,13 @@ internal fn Delta.replacing(tags: [Tag], addition: Addition<Item>) -> Delta<Item
   }
 
   var delta = Delta<Item>.removing(tags)
-  delta.seen.add(run_of(addition.tag))
-  _ = room.put(edit delta.live, addition.tag, addition.item)
+  delta.put(addition)
   delta
+}
+
+fn Delta.put(edit self, addition: Addition<Item>) {
+  @seen.add(run_of(addition.tag))
+  _ = room.put(edit @live, addition.tag, addition.item)
 }
 
 // Returns the tag for a replica's next addition. The counter comes from what has been seen, and not

@@ -99,6 +99,16 @@ pub fn AddWinsSet.clear(edit self) -> Delta<Element> {
   delta
 }
 
+// Makes this set hold just the elements that a snapshot holds, and returns the delta to send. The
+// snapshot may be from any replica of this set, and of any age. An element that's in both is left
+// alone. If this fails, the set is left as it was.
+pub fn AddWinsSet.go_back_to(edit self, snapshot: Delta<Element>) -> Delta<Element>
+    fails CounterExhausted {
+  delta = @state.edit_back_to(snapshot, @replica)
+  @absorb(delta)
+  delta
+}
+
 // Applies a delta from any replica of this set. Deltas can come in any order, and any number of
 // times. If this fails, the set is left as it was.
 pub fn AddWinsSet.apply(edit self, delta: Delta<Element>) fails TagReused {

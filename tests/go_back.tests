@@ -1,0 +1,140 @@
+import json
+import replicated { AddWinsSet, CounterExhausted, Delta, PlainDelta, Run, Tag }
+
+type Words = AddWinsSet<Text>
+
+const nothing = `{"added":[],"seen":[]}`
+
+// Returns Ann and Bo, who both hold her milk and eggs, and her snapshot.
+fn saved_list() -> (Words, Words, Delta<Text>) {
+  var ann = Words.new("ann"), bo = Words.new("bo")
+  for name in ["milk", "eggs"] { bo.apply(ann.add(name)) }
+  save = ann.snapshot()
+  (ann, bo, save)
+}
+
+// Returns a delta that has seen these counters of Ann's, and has nothing live.
+fn anns_removal(first: Int, last: Int) -> Delta<Text> {
+  Delta.from_plain(PlainDelta<Text> { added: [], seen: [Run { replica: "ann", first, last }] })
+}
+
+test "going back removes what was added since" {
+  var (ann, bo, save) = saved_list()
+  for name in ["tea", "jam"] { bo.apply(ann.add(name)) }
+  delta = ann.go_back_to(save)
+  expect ann.elements() == ["eggs", "milk"]
+  expect json.encode(delta) == `{"added":[],"seen":[{"replica":"ann","first":3,"last":4}]}`
+
+  bo.apply(delta)
+  bo.apply(delta)
+  expect bo.elements() == ["eggs", "milk"] and bo.standing(ann.summary()) == :same
+  expect json.encode(ann.go_back_to(save)) == nothing
+}
+
+test "a replica goes back to another's save, and keeps its identity" {
+  var (ann, bo, save) = saved_list()
+  tea = ann.add("tea")
+  for name in ["tea", "rice"] { ann.apply(bo.add(name)) }
+  bo.apply(tea)
+
+  delta = bo.go_back_to(json.decode<Delta<Text>>(json.encode(save)))
+  expect json.encode(delta)
+    == `{"added":[],"seen":[{"replica":"ann","first":3,"last":3},{"replica":"bo","first":1,"last":2}]}`
+  ann.apply(delta)
+  expect ann.elements() == ["eggs", "milk"] and bo.elements() == ["eggs", "milk"]
+  expect bo.replica == "bo"
+}
+
+test "an element that's in both is left alone, even under another tag" {
+  var (ann, _, save) = saved_list()
+  _ = ann.add("milk")
+  before = ann.snapshot()
+  expect json.encode(ann.go_back_to(save)) == nothing
+  expect ann.snapshot().to_plain() == before.to_plain()
+}
+
+test "going back to a new set's snapshot empties the set" {
+  var (ann, _, _) = saved_list()
+  delta = ann.go_back_to(Words.new("new").snapshot())
+  expect ann.is_empty()
+  expect json.encode(delta) == `{"added":[],"seen":[{"replica":"ann","first":1,"last":2}]}`
+}
+
+test "a new set goes back to a save that it has never seen" {
+  (_, _, save) = saved_list()
+  var cy = Words.new("cy"), di = Words.new("di")
+  di.apply(cy.go_back_to(save))
+  expect cy.elements() == ["eggs", "milk"] and di.elements() == ["eggs", "milk"]
+}
+
+test "what was removed comes back under new tags, which the old removal doesn't touch" {
+  var (ann, bo, save) = saved_list()
+  removal = ann.clear()
+  delta = ann.go_back_to(save)
+  expect delta.to_plain().seen == [Run { replica: "ann", first: 3, last: 4 }]
+
+  for message in [removal, delta, removal, save] { bo.apply(message) }
+  expect ann.elements() == ["eggs", "milk"] and bo.elements() == ["eggs", "milk"]
+  expect ann.add("tea").to_plain().added[0].tag == Tag { replica: "ann", counter: 5 }
+}
+
+test "an element that the snapshot has under several tags comes back once" {
+  var (ann, _, _) = saved_list()
+  var cy = Words.new("cy")
+  ann.apply(cy.add("milk"))
+  save = ann.snapshot()
+  _ = ann.remove("milk")
+  expect ann.go_back_to(save).to_plain().added.map(addition => addition.item) == ["milk"]
+}
+
+test "an addition survives a concurrent going back, though the snapshot knows it's removed" {
+  var (ann, bo, _) = saved_list()
+  tea = bo.add("tea")
+  var cy = Words.restore("cy", bo.snapshot())
+  _ = cy.remove("tea")
+  _ = cy.remove("eggs")
+
+  bo.apply(ann.go_back_to(cy.snapshot()))
+  ann.apply(tea)
+  expect ann.elements() == ["milk", "tea"] and bo.elements() == ["milk", "tea"]
+}
+
+test "a snapshot that has one of this set's tags on another item still serves" {
+  var (ann, bo, _) = saved_list()
+  var twin = Words.new("ann")
+  ann.apply(bo.go_back_to(twin.add("tea")))
+  expect ann.elements() == ["tea"] and bo.elements() == ["tea"]
+}
+
+test "going back doesn't reuse a tag of the replica's own that only the snapshot knows" {
+  var (ann, bo, save) = saved_list()
+  for delta in [ann.add("tea"), ann.remove("tea"), ann.add("jam")] { bo.apply(delta) }
+
+  ann = Words.restore("ann", save)
+  delta = ann.go_back_to(bo.snapshot())
+  expect delta.to_plain().seen == [Run { replica: "ann", first: 5, last: 5 }]
+  bo.apply(delta)
+  ann.apply(bo.snapshot())
+  expect ann.elements() == ["eggs", "jam", "milk"] and bo.elements() == ann.elements()
+  expect ann.bookkeeping().gaps == 0
+}
+
+test "going back needs a counter for each missing element, or it changes nothing" {
+  var (ann, _, save) = saved_list()
+  _ = ann.add("tea")
+  ann.apply(anns_removal(1, 2))
+  spare = each(0, 1, 2)
+  ann.apply(anns_removal(4, Int.max_value() - spare))
+  before = ann.snapshot()
+  if spare == 2 {
+    _ = ann.go_back_to(save)
+    expect ann.elements() == ["eggs", "milk"]
+  } else {
+    expect ann.go_back_to(save) fails CounterExhausted {}
+    expect ann.snapshot().to_plain() == before.to_plain() and ann.elements() == ["tea"]
+  }
+
+  // Removing takes no counter.
+  _ = ann.go_back_to(anns_removal(1, Int.max_value()))
+  expect ann.is_empty()
+}
