@@ -168,6 +168,16 @@ pub fn NestedMap.remove_key(edit self, path: List<K>) -> MapDelta<K, Element> {
   delta
 }
 
+// Makes this map hold just the elements that a snapshot holds, at the same paths, and returns the
+// delta to send. The snapshot may be from any replica of this map, and of any age. An entry that's
+// in both is left alone. If this fails, the map is left as it was.
+pub fn NestedMap.go_back_to(edit self, snapshot: MapDelta<K, Element>) -> MapDelta<K, Element>
+    fails CounterExhausted {
+  delta = @state.edit_back_to(snapshot, @replica)
+  @absorb(delta)
+  delta
+}
+
 // Applies a delta from any replica of this map. Deltas can come in any order, and any number of
 // times. If this fails, the map is left as it was.
 pub fn NestedMap.apply(edit self, delta: MapDelta<K, Element>) fails TagReused {

@@ -1,7 +1,8 @@
 import json
-import replicated { AddWinsSet, CounterExhausted, Delta, PlainDelta, Run, Tag }
+import replicated { AddWinsSet, CounterExhausted, Delta, Entry, NestedMap, PlainDelta, Run, Tag }
 
 type Words = AddWinsSet<Text>
+type Groups = NestedMap<Text, Int>
 
 const nothing = `{"added":[],"seen":[]}`
 
@@ -137,4 +138,63 @@ test "going back needs a counter for each missing element, or it changes nothing
   // Removing takes no counter.
   _ = ann.go_back_to(anns_removal(1, Int.max_value()))
   expect ann.is_empty()
+}
+
+test "a map goes back, and loses the keys that were made since" {
+  var east = Groups.new("east")
+  _ = east.add(["groups", "admins"], 7)
+  save = east.snapshot()
+  _ = east.add(["groups", "admins"], 9)
+  _ = east.add(["groups", "guests"], 7)
+  _ = east.add(["groups"], 1)
+
+  delta = east.go_back_to(save)
+  expect east.entries([]) == [Entry { path: ["groups", "admins"], element: 7 }]
+  expect east.keys(["groups"]) == ["admins"]
+  expect json.encode(delta) == `{"added":[],"seen":[{"replica":"east","first":2,"last":4}]}`
+}
+
+test "an element comes back at its own path, and what's beneath that is left alone" {
+  var east = Groups.new("east")
+  _ = east.add([], 7)
+  _ = east.add(["groups"], 7)
+  _ = east.add(["groups", "admins"], 7)
+  save = east.snapshot()
+  saved_entries = east.entries([])
+  _ = east.remove([], 7)
+  _ = east.remove(["groups"], 7)
+  var west = Groups.restore("west", east.snapshot())
+
+  delta = west.go_back_to(save)
+  expect delta.to_plain().seen == [Run { replica: "west", first: 1, last: 2 }]
+  east.apply(delta)
+  expect east.entries([]) == saved_entries and west.entries([]) == saved_entries
+}
+
+test "a map that can't go back is left as it was" {
+  var east = Groups.new("east")
+  save = east.add(["admins"], 7)
+  _ = east.put([], 9)
+  spent = Run { replica: "east", first: 3, last: Int.max_value() }
+  east.apply(Delta.from_plain(PlainDelta<Entry<Text, Int>> { added: [], seen: [spent] }))
+  before = east.snapshot()
+
+  expect east.go_back_to(save) fails CounterExhausted {}
+  expect east.snapshot().to_plain() == before.to_plain()
+  expect east.entries([]) == [Entry { path: [], element: 9 }]
+}
+
+test "two maps that go back at once both hold what was saved" {
+  var east = Groups.new("east"), west = Groups.new("west")
+  save = east.add(["admins"], 7)
+  west.apply(east.put(["admins"], 9))
+
+  delta = east.go_back_to(save)
+  east.apply(west.go_back_to(save))
+  west.apply(delta)
+  expect east.elements(["admins"]) == [7] and west.entries([]) == east.entries([])
+
+  // Each of them added it, and one removal takes both additions.
+  west.apply(east.remove(["admins"], 7))
+  expect east.is_empty() and west.is_empty()
 }
