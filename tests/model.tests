@@ -95,6 +95,21 @@ fn History.change(
   message
 }
 
+// Goes back to a save as a user would by hand, one edit at a time, and returns them as one message.
+// What's missing is added in the order of the save's tags, which go by the replicas' names.
+fn History.go_back_to(edit self, save: History, who: Int, replicas: [Text]) -> History {
+  wanted = save.contents()
+  var message = @change(who, entry => not wanted.has(entry), none)
+  for saved in save.live().entry_list().sorted_by(saved => (replicas[saved.key.0], saved.key.1)) {
+    if not @live().values().has(saved.value) {
+      message.learn(@change(who, _ => false, saved.value))
+    }
+  }
+
+  expect @contents() == wanted
+  message
+}
+
 fn History.bookkeeping(self) -> Bookkeeping {
   known = Set.of(@added.keys()).union(@tombstones)
   Bookkeeping {
@@ -149,6 +164,7 @@ type Step =
   | put(Keys, u8)
   | remove(Keys, u8)
   | remove_key(Keys)
+  | go_back(u8)
   | receive(u8)
   | merge(u8, u8)
   | send_snapshot
@@ -191,6 +207,13 @@ fn check_map<K: Key + Ordered + Copy + Owned + Json, Element: Key + Ordered + Co
         network.push(
           (map.remove_key(names.path(path)), model.change(who, e => is_under(e, path), none))
         )
+      }
+      :go_back(choice) => {
+        (save, history) = network[pick(choice, network.size)]
+        delta = map.go_back_to(save)
+        message = model.go_back_to(history, who, names.replicas)
+        expect_same_tags(names.replicas, delta, message)
+        network.push((delta, message))
       }
       :receive(choice) => {
         (delta, history) = network[pick(choice, network.size)]
@@ -265,6 +288,7 @@ type SetStep =
   | add(u8)
   | remove(u8)
   | clear
+  | go_back(u8)
   | receive(u8)
   | send_snapshot
   | ask
@@ -294,6 +318,13 @@ fn check_set<K, Element: Key + Ordered + Copy + Owned + Json>(
         network.push((delta, model.change(who, e => e == entry, none)))
       }
       :clear => network.push((set.clear(), model.change(who, _ => true, none)))
+      :go_back(choice) => {
+        (save, history) = network[pick(choice, network.size)]
+        delta = set.go_back_to(save)
+        message = model.go_back_to(history, who, names.replicas)
+        expect_same_tags(names.replicas, delta, message)
+        network.push((delta, message))
+      }
       :receive(choice) => {
         (delta, history) = network[pick(choice, network.size)]
         set.apply(delta)
@@ -374,4 +405,18 @@ test "maps agree with the model over a long run" {
 test "maps agree with the model over a long run with awkward names" {
   seed = each(u64(1), 2, 3)
   check_map(awkward(), long_run(seed, awkward().spread), seed)
+}
+
+// Most messages are single edits. Here a replica goes back to a whole snapshot, 20 steps after it.
+test "maps agree with the model over a long run that keeps going back" {
+  seed = each(u64(4), 5, 6)
+  var rng = random.new(seed), steps = List<(Who, Step)>()
+  for stretch in long_run(seed, awkward().spread).chunks(20) {
+    steps.push((rng.below(3), :send_snapshot))
+    steps.extend(stretch)
+    sent_since = stretch.count(((_, step)) => step is not :receive(_) | :ask | :restart)
+    steps.push((rng.below(3), :go_back(u8(sent_since))))
+  }
+
+  check_map(awkward(), steps, seed)
 }
