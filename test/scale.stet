@@ -147,6 +147,44 @@ fn answer_awkward(title: Str, listings: [Text]) {
   })
 }
 
+// A bad import puts a thousand wrong members in a map of 200,000. Later all of them are lost.
+fn bad_import() {
+  var a = NestedMap<Text, Text>.new("server-a")
+  for n in 0..200_000 { _ = a.add(["groups", "g{n % 20}", "m{n}"], "up") }
+  save = a.snapshot()
+  members = a.entries([])
+  for n in 0..1000 { _ = a.add(["groups", "bad", "m{n}"], "up") }
+  timed("map: go back after a bad import", () => {
+    message = json.encode(a.go_back_to(save))
+    verify(
+      message == `{"added":[],"seen":[{"replica":"server-a","first":200001,"last":201000}]}`,
+      "one run",
+    )
+  })
+
+  verify(a.entries([]).size == 200_000 and not a.has_key(["groups", "bad"]), "no bad members")
+
+  _ = a.remove_key([])
+  timed("map: go back after losing everything", () => { _ = a.go_back_to(save) })
+  verify(a.entries([]) == members and a.bookkeeping().gaps == 0, "every member")
+}
+
+// Every other element is swapped for a wrong one, and each addition has an identity of its own.
+fn scattered_mistakes(count: Int) {
+  var ann = AddWinsSet<Int>.new("ann"), save = Delta<Int>.new()
+  for n in 0..count {
+    var member = AddWinsSet<Int>.new("member-{n}")
+    save.merge(member.add(n))
+    if n % 2 == 1 { _ = (member.remove(n), member.add(-n)) }
+    ann.apply(member.snapshot())
+  }
+
+  var bo = AddWinsSet.restore("bo", ann.snapshot())
+  timed("set: go back from scattered mistakes, and apply", () => bo.apply(ann.go_back_to(save)))
+  saved = List.filled_by(count, n => n)
+  verify(ann.elements() == saved and bo.elements() == saved, "what was saved")
+}
+
 fn main() {
   count = if Env.args() is [size] { size.to_int() else panic("expected a number") } else { 100_000 }
   shuffled_set(count)
@@ -156,4 +194,6 @@ fn main() {
   one_lost_delta()
   scattered_tags(count)
   awkward_summaries(count)
+  bad_import()
+  scattered_mistakes(count)
 }
