@@ -9,24 +9,128 @@ internal fn Delta.edit_back_to<Item: Key + Copy + Owned>(
   snapshot: Delta<Item>,
   replica: Str,
 ) -> Delta<Item> fails CounterExhausted {
+  claim fails == @lacks_counters_for(snapshot, replica)
+  claim if succeeds { result.is_difference_of(self, snapshot) }
+  claim if succeeds { result.adds_under_next_tags(replica, self, snapshot) }
+
   wanted = snapshot.items()
-  missing = wanted.difference(@items()).keys()
+  missing = wanted.difference(@items())
+  proof difference_is_counted(missing, snapshot.live_items(), @live_items())
 
   // The snapshot may be newer than this state, and know of later tags of the replica's own.
   last = max(@seen.last_counter(replica), snapshot.seen.last_counter(replica))
   if missing.size > Int.max_value() - last { fail CounterExhausted {} }
 
   var delta = Delta<Item>.removing(@tags_outside(wanted))
-  for at, item in missing {
-    delta.put(Addition { tag: Tag { replica, counter: last + at + 1 }, item })
-  }
-
+  delta.put_after(last, replica, missing.keys())
   delta
 }
 
-fn Delta.items<Item: Key + Copy + Owned>(self) -> Set<Item> { Set.of(@live.values()) }
+fn Delta.items<Item: Key + Copy + Owned>(self) -> Set<Item> {
+  claim every item: Item { result.has(item) == @has_item(item) }
+
+  Set.of(@live.values())
+}
 
 // Returns the live tags that are on any item but these.
 fn Delta.tags_outside<Item: Key + Copy + Owned>(self, items: Set<Item>) -> List<Tag> {
-  @live.iter().filter_map((tag, item) => if items.has(item) { none } else { tag })
+  claim every tag: Tag {
+    result.has(tag) == (@item_at(tag) is some(item) and not items.has(item))
+  }
+
+  proof entries_are_live(@live)
+  tags = @live.iter().filter_map((tag, item) => if items.has(item) { none } else { tag })
+  prove every entry in @live.entries() { items.has(entry.value) or tags.has(entry.key) }
+  prove every tag in tags { @item_at(tag) is some(item) and not items.has(item) }
+  tags
+}
+
+// Puts the items under the replica's counters that follow `last`.
+fn Delta.put_after(edit self, last: Int, replica: Str, items: [Item]) {
+  require 0 <= last <= Int.max_value() - items.size
+
+  claim @is_extension_of(old self, last, replica, items)
+  claim every item in items { @has_item(item) }
+
+  for at, item in items {
+    invariant @is_extension_of(old self, last, replica, items[..at])
+
+    @put(Addition { tag: Tag { replica, counter: last + at + 1 }, item })
+  }
+
+  prove every at in 0..items.size {
+    @item_at(Tag { replica, counter: last + at + 1 }) == some(items[at])
+  }
+}
+
+spec fn Delta.is_extension_of(
+  self,
+  before: Delta<Item>,
+  last: Int,
+  replica: Str,
+  items: [Item],
+) -> Bool {
+  every tag: Tag {
+    if tag.replica == replica and last < tag.counter <= last + items.size {
+      @has_seen(tag) and @item_at(tag) == some(items[tag.counter - last - 1])
+    } else {
+      @has_seen(tag) == before.has_seen(tag) and @item_at(tag) == before.item_at(tag)
+    }
+  }
+}
+
+// Whether the same items are live in both, whatever their tags.
+pub spec fn Delta.holds_the_same_as(self, other: Delta<Item>) -> Bool {
+  every item: Item { @has_item(item) == other.has_item(item) }
+}
+
+// Whether a delta adds just the items that only the snapshot has, and removes just the additions of
+// those that only the state `before` has.
+pub spec fn Delta.is_difference_of(self, before: Delta<Item>, snapshot: Delta<Item>) -> Bool {
+  (every item: Item {
+    @has_item(item) == (snapshot.has_item(item) and not before.has_item(item))
+  })
+    and every tag: Tag {
+      @has_removed(tag) == (before.item_at(tag) is some(item) and not snapshot.has_item(item))
+    }
+}
+
+// Whether each live tag is the replica's own, is new to both `before` and the snapshot, and skips
+// no counter.
+pub spec fn Delta.adds_under_next_tags(
+  self,
+  replica: Str,
+  before: Delta<Item>,
+  snapshot: Delta<Item>,
+) -> Bool {
+  every tag: Tag {
+    if @item_at(tag) is not none {
+      tag.replica == replica
+        and not (before.has_seen(tag) or snapshot.has_seen(tag))
+        and not (@has_gap_before(tag)
+          and before.has_gap_before(tag)
+          and snapshot.has_gap_before(tag))
+    }
+  }
+}
+
+// Whether more of a snapshot's items are missing here than the replica has counters left.
+pub spec fn Delta.lacks_counters_for<Item: Key + Copy + Owned>(
+  self,
+  snapshot: Delta<Item>,
+  replica: Str,
+) -> Bool {
+  missing = snapshot.live_items().difference(@live_items())
+  last = max(@seen.last_counter(replica), snapshot.seen.last_counter(replica))
+  last + missing.size() > Int.max_value()
+}
+
+spec fn Delta.live_items<Item: Key + Copy + Owned>(self) -> SpecSet<Item> {
+  opaque
+
+  claim every item: Item { result.has(item) == @has_item(item) }
+
+  proof entries_are_live(@live)
+
+  SpecSet.of(@live.entries().map(entry => entry.value))
 }

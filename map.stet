@@ -173,6 +173,16 @@ pub fn NestedMap.remove_key(edit self, path: List<K>) -> MapDelta<K, Element> {
 // in both is left alone. If this fails, the map is left as it was.
 pub fn NestedMap.go_back_to(edit self, snapshot: MapDelta<K, Element>) -> MapDelta<K, Element>
     fails CounterExhausted {
+  claim fails == (old @state).lacks_counters_for(snapshot, @replica)
+  claim if succeeds {
+    @state.is_merge_of(old @state, result) and @state.holds_the_same_as(snapshot)
+  } else {
+    identical(@state, old @state)
+  }
+
+  claim if succeeds { result.is_difference_of(old @state, snapshot) }
+  claim if succeeds { result.adds_under_next_tags(@replica, old @state, snapshot) }
+
   delta = @state.edit_back_to(snapshot, @replica)
   @absorb(delta)
   delta

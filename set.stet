@@ -104,6 +104,16 @@ pub fn AddWinsSet.clear(edit self) -> Delta<Element> {
 // alone. If this fails, the set is left as it was.
 pub fn AddWinsSet.go_back_to(edit self, snapshot: Delta<Element>) -> Delta<Element>
     fails CounterExhausted {
+  claim fails == (old @state).lacks_counters_for(snapshot, @replica)
+  claim if succeeds {
+    @state.is_merge_of(old @state, result) and @state.holds_the_same_as(snapshot)
+  } else {
+    identical(@state, old @state)
+  }
+
+  claim if succeeds { result.is_difference_of(old @state, snapshot) }
+  claim if succeeds { result.adds_under_next_tags(@replica, old @state, snapshot) }
+
   delta = @state.edit_back_to(snapshot, @replica)
   @absorb(delta)
   delta

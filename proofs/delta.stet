@@ -13,3 +13,16 @@ spec fn Delta.conflicts_at(self, tag: Tag, other: Delta<Item>) -> Bool {
   opaque
   @item_at(tag) is some(own) and other.item_at(tag) is some(theirs) and own != theirs
 }
+
+// A set that has just the members of a difference is the same size as it.
+proof fn difference_is_counted<Item: Key + Copy + Owned>(
+  items: Set<Item>,
+  these: SpecSet<Item>,
+  those: SpecSet<Item>,
+) {
+  require every item: Item { items.has(item) == (these.has(item) and not those.has(item)) }
+
+  claim items.size == these.difference(those).size()
+
+  prove SpecSet.of(items.keys()) == these.difference(those)
+}
