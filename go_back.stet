@@ -120,7 +120,10 @@ pub spec fn Delta.lacks_counters_for<Item: Key + Copy + Owned>(
   snapshot: Delta<Item>,
   replica: Str,
 ) -> Bool {
+  claim if @holds_the_same_as(snapshot) { not result }
+
   missing = snapshot.live_items().difference(@live_items())
+  prove if @holds_the_same_as(snapshot) { missing == SpecSet<Item>() }
   last = max(@seen.last_counter(replica), snapshot.seen.last_counter(replica))
   last + missing.size() > Int.max_value()
 }

@@ -2,7 +2,8 @@
 // the outcome. This file is only here for its proofs, and the package's users can't import it.
 // Its parts in laws/ are about whole groups of replicas, and about panics.
 
-part laws/catching_up, laws/group, laws/network, laws/panics, laws/replica, laws/settling
+part laws/catching_up, laws/going_back, laws/group, laws/network, laws/panics, laws/replica
+part laws/settling
 
 import bytes
 import json
