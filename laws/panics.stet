@@ -13,6 +13,7 @@ pub type Call<Item: Equal + Copy + Owned> =
   | apply(Delta<Item>)
   | merge(Delta<Item>, Delta<Item>)
   | restore(Text, Delta<Item>)
+  | go_back_to(Delta<Item>)
   | write(Delta<Item>)
 
 pub fn sets_take_any_delta(edit set: Words, call: Call<Text>) {
@@ -29,6 +30,7 @@ pub fn sets_take_any_delta(edit set: Words, call: Call<Text>) {
       both.merge(second)
     }
     :restore(replica, snapshot) => set = Words.restore(replica, snapshot)
+    :go_back_to(snapshot) => _ = set.go_back_to(snapshot)
     :write(delta) => _ = (delta.to_plain(), json.encode(delta), bytes.encode(delta))
   }
 }
@@ -47,6 +49,7 @@ pub fn maps_take_any_delta(edit map: Lists, call: Call<Entry<Text, Text>>) {
       both.merge(second)
     }
     :restore(replica, snapshot) => map = Lists.restore(replica, snapshot)
+    :go_back_to(snapshot) => _ = map.go_back_to(snapshot)
     :write(delta) => _ = (delta.to_plain(), json.encode(delta), bytes.encode(delta))
   }
 }
