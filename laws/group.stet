@@ -25,6 +25,7 @@ pub type Step<Edit> =
   | join_from(Text, Int)
   | restart(Int, Int)
   | make(Int, Edit)
+  | go_back(Int, Int)
   | deliver(Int, Int)
   | send_snapshot(Int)
   | send_answer(Int, Summary)
@@ -72,6 +73,7 @@ fn Group.perform(edit self, step: Step<R.Edit>) {
     :join_from(name, save) => @join_from(name, save)
     :restart(who, save) => @restart(who, save)
     :make(who, change) => @make(who, change)
+    :go_back(who, save) => @go_back(who, save)
     :deliver(who, which) => @deliver(who, which)
     :send_snapshot(who) => @send_snapshot(who)
     :send_answer(who, asker) => @send_answer(who, asker)
@@ -117,6 +119,34 @@ fn Group.make(edit self, who: Int, change: R.Edit) fails CounterExhausted {
   spec name = @members[who].name()
   spec before = @members[who].state()
   delta = @members[who].make(change)
+  proof edit_is_sound(name, before, delta, @members[who].state(), @sent)
+  prove every at in 0..@members.size {
+    is_in_step(@members[at].name(), @members[at].state(), @sent + [delta])
+  } by {
+    if at != who {
+      more_was_sent(@members[at].name(), @members[at].state(), delta, @sent)
+    }
+  }
+
+  @sent.push(delta)
+}
+
+fn Group.go_back(edit self, who: Int, save: Int) fails CounterExhausted {
+  require 0 <= who < @members.size, 0 <= save < @sent.size
+
+  // Nor does one that brings an element back.
+  claim if succeeds {
+    @sent.size == old @sent.size + 1 and every tag: Tag {
+      if @sent[@sent.size - 1].item_at(tag) is not none { not was_sent(tag, old @sent) }
+    }
+  }
+
+  spec name = @members[who].name()
+  spec before = @members[who].state()
+  delta = @members[who].go_back_to(@sent[save])
+
+  // A save has none of the replica's own tags that it doesn't know, so no counter is skipped.
+  prove is_up_to_date(name, before, @sent[save])
   proof edit_is_sound(name, before, delta, @members[who].state(), @sent)
   prove every at in 0..@members.size {
     is_in_step(@members[at].name(), @members[at].state(), @sent + [delta])

@@ -47,7 +47,7 @@ spec fn is_in_step<Item: Equal + Copy + Owned>(
   is_drawn_from(state, sent) and knows_own_tags(replica, state, sent)
 }
 
-// Whether a delta only removes tags that a state has seen, and only adds its replica's next tag.
+// Whether a delta only removes tags that a state has seen, and only adds its replica's next tags.
 spec fn is_edit_of<Item: Equal + Copy + Owned>(
   delta: Delta<Item>,
   replica: Str,
@@ -58,7 +58,9 @@ spec fn is_edit_of<Item: Equal + Copy + Owned>(
     if delta.has_removed(tag) {
       state.has_seen(tag)
     } else if delta.has_seen(tag) {
-      state.is_next_tag(replica, tag)
+      tag.replica == replica
+        and not state.has_seen(tag)
+        and not (state.has_gap_before(tag) and delta.has_gap_before(tag))
     }
   }
 }
@@ -84,7 +86,7 @@ proof fn edit_is_sound<Item: Equal + Copy + Owned>(
     if delta.has_seen(tag) and tag.replica != replica { was_sent(tag, sent) }
   }
 
-  // The new tag is above all of its own that the replica knows, and it knows all that were sent.
+  // A new tag is one of its own that the replica hasn't seen, and it has seen all that were sent.
   prove every tag: Tag {
     if delta.item_at(tag) is not none { not was_sent(tag, sent) }
   }

@@ -15,6 +15,7 @@ pub trait Replica: Owned {
   snapshot(self) -> Delta<Self.Item>
   answer(self, asker: Summary) -> Delta<Self.Item>
   make(edit self, change: Self.Edit) -> Delta<Self.Item> fails CounterExhausted
+  go_back_to(edit self, snapshot: Delta<Self.Item>) -> Delta<Self.Item> fails CounterExhausted
   apply(edit self, delta: Delta<Self.Item>) fails TagReused
 }
 
@@ -36,6 +37,10 @@ pub SetReplica is Replica {
 
   fn make(edit self, change: SetEdit) -> Delta<Text> fails CounterExhausted {
     edit_set(edit @set, change)
+  }
+
+  fn go_back_to(edit self, snapshot: Delta<Text>) -> Delta<Text> fails CounterExhausted {
+    @set.go_back_to(snapshot)
   }
 
   fn apply(edit self, delta: Delta<Text>) fails TagReused { @set.apply(delta) }
@@ -62,6 +67,11 @@ pub MapReplica is Replica {
 
   fn make(edit self, change: MapEdit) -> MapDelta<Text, Text> fails CounterExhausted {
     edit_map(edit @map, change)
+  }
+
+  fn go_back_to(edit self, snapshot: MapDelta<Text, Text>) -> MapDelta<Text, Text>
+      fails CounterExhausted {
+    @map.go_back_to(snapshot)
   }
 
   fn apply(edit self, delta: MapDelta<Text, Text>) fails TagReused { @map.apply(delta) }
