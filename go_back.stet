@@ -34,14 +34,22 @@ fn Delta.items<Item: Key + Copy + Owned>(self) -> Set<Item> {
 
 // Returns the live tags that are on any item but these.
 fn Delta.tags_outside<Item: Key + Copy + Owned>(self, items: Set<Item>) -> List<Tag> {
+  claim every tag in result { @item_at(tag) is some(item) and not items.has(item) }
   claim every tag: Tag {
-    result.has(tag) == (@item_at(tag) is some(item) and not items.has(item))
+    if @item_at(tag) is some(item) and not items.has(item) { result.has(tag) }
   }
 
+  var tags = List<Tag>()
+  spec all = @live.entries()
   proof entries_are_live(@live)
-  tags = @live.iter().filter_map((tag, item) => if items.has(item) { none } else { tag })
-  prove every entry in @live.entries() { items.has(entry.value) or tags.has(entry.key) }
-  prove every tag in tags { @item_at(tag) is some(item) and not items.has(item) }
+  for at, entry in @live.iter() {
+    invariant identical(_rest.remaining(), all[at..])
+    invariant every tag in tags { @item_at(tag) is some(item) and not items.has(item) }
+    invariant every done in all[..at] { items.has(done.value) or tags.has(done.key) }
+
+    if not items.has(entry.value) { tags.push(entry.key) }
+  }
+
   tags
 }
 

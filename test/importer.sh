@@ -85,6 +85,27 @@ pub fn catch_up_map(edit map: NestedMap<K, Element>, peer: NestedMap<K, Element>
   map.standing(peer.summary())
 }
 
+pub fn undo_set(edit set: AddWinsSet<Element>, mistake: Delta<Element>, element: Element) {
+  claim if succeeds { set.has(element) == (old set).has(element) }
+
+  save = set.snapshot()
+  set.apply(mistake)
+  _ = set.go_back_to(save)
+}
+
+pub fn undo_map(
+  edit map: NestedMap<K, Element>,
+  mistake: MapDelta<K, Element>,
+  path: List<K>,
+  element: Element,
+) {
+  claim if succeeds { map.has(path, element) == (old map).has(path, element) }
+
+  save = map.snapshot()
+  map.apply(mistake)
+  _ = map.go_back_to(save)
+}
+
 fn main() {}
 END
 
