@@ -1,7 +1,9 @@
 # Notes
 
 ## Open questions about the spec
-None.
+- Going back must also take back "any replica that stood the same". Two replicas with one tag on two
+  items stand the same but hold different things, and the delta can't mend that, since it mustn't
+  mention an element that's left alone. So rule 14 leaves that case out. Is that what you want?
 
 ## Rules that must always hold
 1. Replicas that have received the same deltas hold the same contents, whatever the order, and

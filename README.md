@@ -83,6 +83,36 @@ Catching up has these limits:
 - **Catching up from one peer doesn't make it safe to keep the identity of a save that's out of
   date,** since another peer may have later tags of yours. Restore it under a new identity.
 
+## Going back
+Applying an old snapshot changes nothing, since the replica has seen it all. `go_back_to(snapshot)`
+is an edit that leaves a set or a map with just the snapshot's elements, at the same paths. The
+replica keeps its identity, and the call returns one ordinary delta that takes the others back too.
+
+```stet
+import you/replicated { AddWinsSet }
+
+fn main() {
+  var ann = AddWinsSet<Text>.new("ann"), bo = AddWinsSet<Text>.new("bo")
+  for name in ["milk", "eggs"] { bo.apply(ann.add(name)) }
+  save = ann.snapshot()
+
+  // A child plays with Ann's phone.
+  bo.apply(ann.remove("eggs"))
+  bo.apply(ann.add("candy"))
+
+  bo.apply(ann.go_back_to(save))
+  Console.print("{ann.elements()} {bo.elements()}")  // ["eggs", "milk"] ["eggs", "milk"]
+}
+```
+
+The snapshot may be from any replica of the same set or map, and of any age. Any delta serves as one,
+and holds what a replica restored from it would.
+- An element that's only here is removed. As with any removal, an addition that this replica hadn't
+  seen survives.
+- An element that's only in the snapshot is added again, under a new tag of this replica's.
+- An element that's in both is left alone, and the delta doesn't mention it. So a concurrent removal
+  still takes it, and going back to what's already held returns an empty delta.
+
 ## What you bring
 - **Key and element types** that have `==` and `<`, such as text, integers, tuples, lists, or a
   record that says `is Ordered`. A variant can't be ordered, so store its name. Floats can't be keys.
@@ -103,6 +133,7 @@ Catching up has these limits:
 | `remove(e)` | `remove(path, e)` | Removes an element, and returns a delta |
 | `clear()` | `remove_key(path)` | Removes everything, or all at and beneath a path, and returns a delta |
 | | `put(path, e)` | Replaces all at and beneath a path with one element, and returns a delta |
+| `go_back_to(snapshot)` | `go_back_to(snapshot)` | Goes back to just what a snapshot holds, and returns a delta |
 | `apply(delta)` | `apply(delta)` | Takes in a delta or a snapshot |
 | `has(e)`, `elements()` | `has(path, e)`, `elements(path)` | Reads a set, in ascending order |
 | `size()`, `is_empty()` | `has_key(path)`, `keys(path)`, `entries(path)`, `is_empty()` | Reads the rest |
@@ -119,7 +150,9 @@ one, start with `Delta<Element>.new()` and call `merge(delta)` for each.
 
 `apply` and `merge` fail with `TagReused` if one tag is live on two different items, which means
 that an identity was shared or a counter went backwards. That can't always be noticed. `add` and
-`put` fail with `CounterExhausted` once the counter is at 2^63 - 1. A failure changes nothing.
+`put` fail with `CounterExhausted` once the counter is at 2^63 - 1, and `go_back_to` does if the
+missing elements would take it past that. It counts on from the replica's highest tag, here or in
+the snapshot. A failure changes nothing.
 
 An edit or an `apply` takes a few searches for each tag that it removes, and each addition and run
 in its delta. That's some microseconds for a small delta in a replica of a million items, and about
@@ -129,6 +162,10 @@ the one it's given, which is about 30 ms for a million.
 `summary`, `answer` and `standing` pass over the live tags and the runs of both sides, and never over
 every counter in a run. Each takes 5 to 25 ms when a map of 200,000 members from one replica has
 lost a delta, and up to half a second if it has 100,000 identities or scattered live tags.
+
+`go_back_to` passes over all that's live here and in the snapshot, and holds a copy of both sides'
+items as it runs. In a map of 200,000 members, it takes about 0.4 s to remove a thousand wrong ones,
+and about a second to bring all of them back.
 
 ## The plain form
 `delta.to_plain()` returns a `PlainDelta`, which is public data, and `Delta.from_plain(plain)` reads
@@ -158,8 +195,9 @@ of Text. Each function's own claims are proved for Text or for Int. If your own 
 them, your program proves them again for its types, which slow/importers.sh tries for six pairs.
 
 Take any number of replicas that keep to "What you bring", and that edit, deliver, merge, send
-snapshots, answer any summaries and are restored in any order, with deltas repeated or lost. One that
-keeps its identity is restored from a save that knows of every addition that it made.
+snapshots, answer any summaries, go back to any of their snapshots or deltas and are restored in any
+order, with deltas repeated or lost. One that keeps its identity is restored from a save that knows
+of every addition that it made.
 - No call fails with `TagReused`. No two additions get the same tag, and no counter is skipped.
 - Replicas that have had every delta hold the same state, and have no gaps.
 - Their deltas never put one tag on two items, which the next two laws ask for.
@@ -188,6 +226,15 @@ Of catching up:
 - A summary means the same after `to_plain` and `from_plain`, and its plain form is as tidy as is
   said above. JSON and bytes carry a `PlainSummary` unchanged.
 
+Of going back, to any delta:
+- The replica then holds just what one restored from that snapshot would. So does any replica that
+  stood the same as it, once it applies the delta, unless the two had one tag on two items.
+- The delta adds just the elements that were missing, and removes just the additions of those that
+  the snapshot lacks. Going back to what's already held can't fail, and returns an empty delta.
+- Wherever the delta is applied, it takes no addition that the replica hadn't seen, and none of an
+  element that the snapshot holds. That too leaves out one tag on two items.
+- It fails just when more elements are missing than there are counters left, and then changes nothing.
+
 Of reading a replica:
 - `has`, `elements`, `has_key`, `keys`, `entries` and `is_empty` show exactly what's live. Each
   listing is in ascending order with no repeats, and `size` is the length of `elements`.
@@ -198,8 +245,8 @@ Of reading a replica:
 
 Of bad input:
 - Reading any JSON, bytes or plain data as a delta can't panic or loop forever. Nor can applying,
-  merging, writing or restoring from any delta, or any edit or read of a replica. That leaves out
-  running out of memory, and a table of 2^48 entries.
+  merging, writing, restoring from or going back to any delta, or any other edit or read of a
+  replica. That leaves out running out of memory, and a table of 2^48 entries.
 - The same goes for reading anything as a summary, and for making, writing, answering or finding the
   standing to any summary.
 
@@ -217,11 +264,12 @@ is new, that a save is up to date or that a peer is honest, and the first three 
   a model that keeps its tombstones.
 - That a `Delta` or a `Summary` reads back the same when you give it straight to json or bytes.
 - That a replica can keep its identity after a crash that loses edits which it hadn't saved or sent.
+- That going back gives each missing element only one new tag.
 - That the compiler refuses to copy a replica, or to change its identity (test/misuse.sh).
 - Time. test/small_calls.stet fails if a small edit, delta or read takes over 10 times as long in a
   replica that's 200 times as large. test/scale.stet checks the answers after large and badly
-  ordered deliveries, and to large and awkward summaries, and only prints their times. A test would
-  never end if catching up counted through a run.
+  ordered deliveries, after going back, and to large and awkward summaries, and only prints their
+  times. A test would never end if catching up or going back counted through a run.
 - Memory. The proofs are about a replica's state and index, and wouldn't notice something kept
   beside them. A test checks that an emptied replica's bytes don't depend on how much it once held.
   Another checks that a summary doesn't keep a copy of an identity for each run.
