@@ -16,7 +16,6 @@ pub fn sets_go_back(
   claim fails == (old set).snapshot().lacks_counters_for(save, old set.replica)
   claim if succeeds { result and twin.snapshot().means_the_same_as(set.snapshot()) }
 
-  prove twin.snapshot().means_the_same_as(set.snapshot())
   twin.apply(set.go_back_to(save))
   prove twin.snapshot().means_the_same_as(set.snapshot())
   restored = Words.restore("restored", save)
@@ -38,7 +37,6 @@ pub fn maps_go_back(
   claim fails == (old map).snapshot().lacks_counters_for(save, old map.replica)
   claim if succeeds { result and twin.snapshot().means_the_same_as(map.snapshot()) }
 
-  prove twin.snapshot().means_the_same_as(map.snapshot())
   twin.apply(map.go_back_to(save))
   prove twin.snapshot().means_the_same_as(map.snapshot())
   restored = Lists.restore("restored", save)

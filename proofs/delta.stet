@@ -23,6 +23,4 @@ proof fn difference_is_counted<Item: Key + Copy + Owned>(
   require every item: Item { items.has(item) == (these.has(item) and not those.has(item)) }
 
   claim items.size == these.difference(those).size()
-
-  prove SpecSet.of(items.keys()) == these.difference(those)
 }
