@@ -193,6 +193,7 @@ are as few as can be, and an identity with nothing seen is left out. What's read
 The laws that span several calls are in proved.stet and laws/, and are proved for keys and elements
 of Text. Each function's own claims are proved for Text or for Int. If your own claims rely on
 them, your program proves them again for its types, which slow/importers.sh tries for six pairs.
+`stet test --scripts` doesn't run that, so run it yourself after you change a claim or a proof.
 
 Take any number of replicas that keep to "What you bring", and that edit, deliver, merge, send
 snapshots, answer any summaries, go back to any of their snapshots or deltas and are restored in any

@@ -2,6 +2,7 @@
 # Checks that a program which imports the package can prove claims of its own about every call. That
 # proves the package's claims over again, at the program's types, so proving the package alone
 # doesn't show it. Two arguments choose other types of key and element.
+# Run it from the project's top. It takes over a minute.
 set -e
 
 key=${1:-Text}
