@@ -190,75 +190,81 @@ Each pair is a run's first and last counter. Identities and runs are written in 
 are as few as can be, and an identity with nothing seen is left out. What's read needn't be so tidy.
 
 ## What's proved
-The laws that span several calls are in proved.stet and laws/, and are proved for keys and elements
-of Text. Each function's own claims are proved for Text or for Int. If your own claims rely on
-them, your program proves them again for its types, which slow/importers.sh tries for six pairs.
-`stet test --scripts` doesn't run that, so run it yourself after you change a claim or a proof.
+These rules are proved for keys and elements of Text. For other types they're only tested.
 
-Take any number of replicas that keep to "What you bring", and that edit, deliver, merge, send
-snapshots, answer any summaries, go back to any of their snapshots or deltas and are restored in any
-order, with deltas repeated or lost. One that keeps its identity is restored from a save that knows
-of every addition that it made.
-- No call fails with `TagReused`. No two additions get the same tag, and no counter is skipped.
-- Replicas that have had every delta hold the same state, and have no gaps.
-- Their deltas never put one tag on two items, which the next two laws ask for.
+A rule marked † holds only if every replica keeps to "What you bring". If an identity is shared, or
+is kept with a save that's out of date, additions can be lost and replicas can differ with no warning.
+The proofs assume that a save which keeps its identity knows of every addition that its replica made.
+
+Of a whole group, of any size, whose replicas edit, deliver, merge, send snapshots, answer summaries,
+go back to each other's snapshots or deltas and are restored, in any order:
+- † No two additions get the same tag, no counter is skipped, and no call fails with `TagReused`.
+- † Replicas that are then given every delta end up in the same state, with no gaps. One that was
+  restored needs any deltas that its save lacks, even if it had them before.
 
 Of deltas and edits:
-- New replicas that are given the same deltas, whatever the order and repeats, give the same answers
-  to `has`, `elements`, `size`, `has_key`, `keys`, `entries` and `is_empty`. An edit does to its own
-  replica just what applying its delta would.
-- Merging deltas first leaves the same state as applying them one by one.
-- A removal's delta names exactly the live additions of that element, or at and beneath that key,
-  that the remover had seen. A concurrent addition survives on both replicas, as do concurrent puts.
-- A removed addition stays removed, whatever is applied later.
+- † New replicas that are given the same deltas, whatever the order and repeats, give the same
+  answers to `has`, `elements`, `size`, `has_key`, `keys`, `entries` and `is_empty`.
+- † Merging deltas first leaves the same state as applying them one by one.
+- † An addition survives a concurrent removal on both replicas, and concurrent puts both survive.
+- An edit does to its own replica just what applying its delta would.
+- A removal's delta names exactly the remover's live additions of that element, or at and beneath
+  that key.
+- Once a replica knows that an addition was removed, no delta brings that addition back. The element
+  can still show if it has another addition, even an older one whose removal hasn't arrived yet.
 - A delta means the same after `to_plain` and `from_plain`, and a restored replica has exactly its
   snapshot's state.
 - JSON and bytes carry a `PlainDelta` unchanged.
 
 Of catching up:
 - A summary, an answer and a standing are exactly what "Catching up" says, and none can fail.
-- Applying an answer leaves the asker just as the answerer's snapshot from that moment would, even
-  if it has edited or applied other deltas since its summary. That leaves out a snapshot that would
-  fail with `TagReused`. Any two replicas that swap summaries and answers then stand the same.
+- † Applying an answer leaves the asker just as the answerer's snapshot from that moment would, even
+  if the asker has edited or applied other deltas since its summary.
+- Two replicas that swap summaries and answers, with nothing in between, then stand the same.
 - An answer holds nothing that the summary knew. Whatever the summary, and wherever the answer is
   applied, it removes only what the answerer knew to be removed.
-- Unless one tag is on two items, a side is `behind` or `apart` just when the other's snapshot would
-  change it.
-- A summary means the same after `to_plain` and `from_plain`, and its plain form is as tidy as is
-  said above. JSON and bytes carry a `PlainSummary` unchanged.
+- † A side is `behind` or `apart` just when the other's snapshot would change it.
+- A summary means the same after `to_plain` and `from_plain`. Its plain form is in ascending order,
+  with as few runs as can be. JSON and bytes carry a `PlainSummary` unchanged.
 
-Of going back, to any delta:
-- The replica then holds just what one restored from that snapshot would. So does any replica that
-  stood the same as it, once it applies the delta, unless the two had one tag on two items.
-- The delta adds just the elements that were missing, and removes just the additions of those that
-  the snapshot lacks. Going back to what's already held can't fail, and returns an empty delta.
-- Wherever the delta is applied, it takes no addition that the replica hadn't seen, and none of an
-  element that the snapshot holds. That too leaves out one tag on two items.
+Of going back, to any snapshot or other delta:
+- The replica then holds just what one restored from that snapshot would.
+- † So does any replica that stood the same as it, once it applies the delta.
+- The delta adds just the elements that were missing, and removes just those that the snapshot lacks.
+  Going back to what's already held can't fail, and returns an empty delta.
+- † Nobody who applies the delta loses an element that the snapshot holds, or an addition that the
+  replica which went back hadn't seen.
 - It fails just when more elements are missing than there are counters left, and then changes nothing.
 
 Of reading a replica:
 - `has`, `elements`, `has_key`, `keys`, `entries` and `is_empty` show exactly what's live. Each
   listing is in ascending order with no repeats, and `size` is the length of `elements`.
-- A plain form depends only on which tags are seen and which are live. Its runs never overlap or
-  touch, so only a missing tag can split one. No path is kept without an element.
+- A plain form depends only on the tags that were seen and the additions that are live. Its runs
+  never overlap or touch, so only a missing tag can split one. No path is kept without an element.
 - `bookkeeping` counts the live tags, the replicas and the gaps exactly. There are never more runs
   than its replicas and gaps together.
 
-Of bad input:
-- Reading any JSON, bytes or plain data as a delta can't panic or loop forever. Nor can applying,
-  merging, writing, restoring from or going back to any delta, or any other edit or read of a
-  replica. That leaves out running out of memory, and a table of 2^48 entries.
-- The same goes for reading anything as a summary, and for making, writing, answering or finding the
-  standing to any summary.
+Of bad input, short of running out of memory or filling a table with 2^48 entries:
+- Reading any JSON or bytes as a delta or a summary can't panic or loop forever.
+- Nor can any call on a replica, a delta or a summary, whatever you pass it.
+- That includes `from_plain`, but not building the plain data yourself. Making a `Run`, an `Addition`
+  or a `Span` panics if a counter is below 1, or if a run ends before it starts. So if you read your
+  own format, check those numbers first.
 
-A whole-project `stet prove` prints "Not proved, since this program doesn't build their code" for
-some proof steps. Those are in functions that the demo or a script doesn't call, and the note is
-about that program alone. They're proved with the laws, as `stet prove proved.stet` shows.
+If your program has claims that rely on the package's, it proves those again for its own types.
+slow/importers.sh tries that for six pairs of types. `stet test --scripts` doesn't run it, so run it
+yourself after you change a claim or a proof here.
+
+The laws that span several calls are in proved.stet and laws/. Each function also has its own claims,
+which are proved for Text or for Int. A whole-project `stet prove` prints "Not proved, since this
+program doesn't build their code" for some proof steps, in functions that the demo or a script doesn't
+call. They're proved with the laws, as `stet prove proved.stet` shows.
 
 ## What's checked at run time
-Plain data is checked as it's read, for counters below 1 and runs that end before they start. Each
-`from_plain`, `merge` and `apply` checks for one tag on two items. Nothing checks that an identity
-is new, that a save is up to date or that a peer is honest, and the first three laws assume that.
+JSON and bytes are refused if a counter is below 1, or a run ends before it starts. `Delta.from_plain`,
+`merge` and `apply` refuse one tag on two items, but only while both are live. Nothing checks that an
+identity is new, that a save is up to date, that a delta is for this set or map, or that a peer is
+honest.
 
 ## What's only tested
 - The laws for keys and elements of other types, such as a record. Three replicas are compared with
