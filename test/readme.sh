@@ -7,6 +7,11 @@ package=$PWD
 work=$(mktemp -d)
 trap 'rm -rf "$work"' EXIT
 
+# People copy these examples, so they have to read a delta by the call that the tests vouch for.
+readers() { grep -Eho 'json\.[a-z_]+<(Map|Plain)?Delta<' "$@" | cut -d '<' -f 1 | sort -u; }
+readers tests/older_app.tests > "$work/tested"
+for page in README.md demo/main.stet; do readers $page | diff "$work/tested" -; done
+
 awk -v work="$work" '
   /^```stet$/ { file = work "/example-" ++count; next }
   /^```/ { file = "" }
