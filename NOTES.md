@@ -32,6 +32,7 @@
     the same as it beforehand, once it applies the delta, unless the two had one tag on two items.
 15. Going back leaves alone an element that's both here and in the snapshot, and its delta doesn't
     mention it. If it fails, it changes nothing.
+16. A delta that's read as README.md shows never loses a field of a key or an element.
 
 ## Other rules that a user would notice
 - Comparisons are the types' own `==` and `<`, and not functions that are passed in.
@@ -48,6 +49,8 @@
 - A replica that applies one of its own tags that it didn't know moves its counter past that tag.
 - A plain delta may be unsorted, have repeats, or leave an addition's tag out of `seen`. It's refused
   if a list is missing, a counter is below 1, a run ends before it starts, or a tag has two items.
+- Reading a delta strictly also refuses an unknown field outside its keys and elements, and a counter
+  that's written as 3.0. A summary has no keys or elements, so it needn't be read strictly.
 - A plain summary may be unsorted, overlap, or repeat an identity. A tag in any live run is live, and
   counts as seen. It's refused if a field is missing, a run isn't a pair, a counter is below 1, or a
   run ends before it starts.

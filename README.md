@@ -14,7 +14,9 @@ import you/replicated { AddWinsSet, Delta, NestedMap }
 fn main() {
   var ann = AddWinsSet<Text>.new("ann-phone"), bo = AddWinsSet<Text>.new("bo-phone")
   message = json.encode(ann.add("milk"))
-  bo.apply(json.decode<Delta<Text>>(message))
+
+  // Always read a delta strictly, or an older app would drop the fields that it doesn't know.
+  bo.apply(json.decode_strict<Delta<Text>>(message))
 
   // Ann removes the milk while Bo adds it again, and the addition wins.
   removal = ann.remove("milk")
@@ -55,7 +57,7 @@ fn main() {
   summary = json.decode<Summary>(request)
   Console.print("{ann.standing(summary)}")  // apart
   reply = json.encode(ann.answer(summary))
-  bo.apply(json.decode<Delta<Text>>(reply))
+  bo.apply(json.decode_strict<Delta<Text>>(reply))
   Console.print("{ann.standing(bo.summary())}")  // behind
 
   // Then Ann asks Bo.
@@ -116,6 +118,16 @@ and holds what a replica restored from it would.
 ## What you bring
 - **Key and element types** that have `==` and `<`, such as text, integers, tuples, lists, or a
   record that says `is Ordered`. A variant can't be ordered, so store its name. Floats can't be keys.
+- **The same types on every replica, and on every relay that reads deltas.** Keys and elements need
+  the same fields, with the same names, types and defaults, and each field has to be written and read.
+  - Read a delta or a save from JSON with `json.decode_strict`. Like bytes, that refuses the whole
+    message if a key or an element has a field that your type lacks. So an older app falls behind
+    until it's updated and catches up. It even refuses its own elements, once a newer app has filled
+    in a default and passed them on.
+  - Nothing refuses a field that's dropped by `json.decode`, by `skip` or `removed` in your type's
+    line for a format, or that two apps fill in with different defaults. The replica then holds a
+    different item under the same tag, and passes it on. Its peers may fail with `TagReused`, or
+    hold different things for good while they stand `same`.
 - **An identity for each replica,** as text that no other replica has ever used.
 - **A counter that never goes backwards.** It's part of the snapshot, so after an edit, save the
   snapshot (or add the delta to a log) *before* you send anything, whether a delta, a snapshot or
@@ -149,8 +161,8 @@ A set's delta is a `Delta<Element>`, and a map's is a `MapDelta<K, Element>`. To
 one, start with `Delta<Element>.new()` and call `merge(delta)` for each.
 
 `apply` and `merge` fail with `TagReused` if one tag is live on two different items, which means
-that an identity was shared or a counter went backwards. That can't always be noticed. `add` and
-`put` fail with `CounterExhausted` once the counter is at 2^63 - 1, and `go_back_to` does if the
+that an identity was shared, a counter went backwards, or an item was changed on its way. That can't
+always be noticed. `add` and `put` fail with `CounterExhausted` once the counter is at 2^63 - 1, and `go_back_to` does if the
 missing elements would take it past that. It counts on from the replica's highest tag, here or in
 the snapshot. A failure changes nothing.
 
@@ -192,8 +204,9 @@ are as few as can be, and an identity with nothing seen is left out. What's read
 ## What's proved
 These rules are proved for keys and elements of Text. For other types they're only tested.
 
-A rule marked † holds only if every replica keeps to "What you bring". If an identity is shared, or
-is kept with a save that's out of date, additions can be lost and replicas can differ with no warning.
+A rule marked † holds only if every replica keeps to "What you bring". If an identity is shared or
+is kept with a save that's out of date, or if types differ, additions can be lost and replicas can
+differ with no warning.
 The proofs assume that a save which keeps its identity knows of every addition that its replica made.
 
 Of a whole group, of any size, whose replicas edit, deliver, merge, send snapshots, answer summaries,
@@ -270,6 +283,7 @@ honest.
 - The laws for keys and elements of other types, such as a record. Three replicas are compared with
   a model that keeps its tombstones.
 - That a `Delta` or a `Summary` reads back the same when you give it straight to json or bytes.
+- That `json.decode_strict` and bytes refuse a key or an element with a field that the reader lacks.
 - That a replica can keep its identity after a crash that loses edits which it hadn't saved or sent.
 - That going back gives each missing element only one new tag.
 - That the compiler refuses to copy a replica, or to change its identity (test/misuse.sh).

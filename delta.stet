@@ -29,8 +29,8 @@ internal data Changes<Item> { dropped: List<Addition<Item>>, gained: List<Additi
 // though a later tag has arrived. Losing a removal, or a replica's latest delta, leaves no gap.
 pub data Bookkeeping { live_tags: Int, replicas: Int, gaps: Int }
 
-// Two different items have the same tag. Either two replicas share an identity, or one was restored
-// from a snapshot that's older than a delta that it had sent.
+// Two different items have the same tag. Two replicas share an identity, or one was restored from a
+// snapshot that's older than a delta that it had sent, or an item was changed on its way.
 pub data TagReused { tag: Tag }
 
 TagReused is Shown {

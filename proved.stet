@@ -332,6 +332,17 @@ pub proof fn formats_carry_a_plain_form(
   claim bytes.try_decode<PlainDelta<Entry<Text, Text>>>(bytes.encode(of_map)) == of_map
 }
 
+// So does the strict reader, which README.md asks for.
+pub fn strict_json_carries_a_plain_form(
+  of_set: PlainDelta<Text>,
+  of_map: PlainDelta<Entry<Text, Text>>,
+) -> Bool {
+  claim succeeds and result
+
+  json.decode_strict<PlainDelta<Text>>(json.encode(of_set)) == of_set
+    and json.decode_strict<PlainDelta<Entry<Text, Text>>>(json.encode(of_map)) == of_map
+}
+
 // A plain form shows only which tags are seen and which are live, and nothing of how that came
 // about. So it keeps nothing for a removed item, and replicas that agree have the same snapshot.
 pub fn plain_form_has_no_history(one: MapDelta<Text, Text>, other: MapDelta<Text, Text>) -> Bool {

@@ -12,7 +12,8 @@ fn Phone.send(edit self, delta: MapDelta<Text, Text>) { @outbox.push(json.encode
 fn deliver(edit sender: Phone, edit receiver: Phone) {
   while sender.outbox.pop() is some(message) {
     for _ in 0..2 {
-      receiver.list.apply(json.decode<MapDelta<Text, Text>>(message))
+      // A plain `json.decode` would drop any field of a key or an element that this app lacks.
+      receiver.list.apply(json.decode_strict<MapDelta<Text, Text>>(message))
     }
   }
 }

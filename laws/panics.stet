@@ -8,6 +8,7 @@ import /room { table_is_full }
 // Each law makes one call of a case, so that no call is only covered after another has succeeded.
 pub type Call<Item: Equal + Copy + Owned> =
   | apply_json(Text)
+  | apply_strict_json(Text)
   | apply_bytes(List<u8>)
   | apply_plain(PlainDelta<Item>)
   | apply(Delta<Item>)
@@ -22,6 +23,7 @@ pub fn sets_take_any_delta(edit set: Words, call: Call<Text>) {
 
   match call {
     :apply_json(text) => set.apply(json.decode<Delta<Text>>(text))
+    :apply_strict_json(text) => set.apply(json.decode_strict<Delta<Text>>(text))
     :apply_bytes(message) => set.apply(bytes.try_decode<Delta<Text>>(message) else return)
     :apply_plain(plain) => set.apply(Delta.from_plain(plain))
     :apply(delta) => set.apply(delta)
@@ -41,6 +43,7 @@ pub fn maps_take_any_delta(edit map: Lists, call: Call<Entry<Text, Text>>) {
 
   match call {
     :apply_json(text) => map.apply(json.decode<MapDelta<Text, Text>>(text))
+    :apply_strict_json(text) => map.apply(json.decode_strict<MapDelta<Text, Text>>(text))
     :apply_bytes(message) => map.apply(bytes.try_decode<MapDelta<Text, Text>>(message) else return)
     :apply_plain(plain) => map.apply(Delta.from_plain(plain))
     :apply(delta) => map.apply(delta)

@@ -25,7 +25,7 @@ fn shuffled_set(count: Int) {
   var batch = Delta<Int>.new()
   timed("set: merge, shuffled", () => for delta in deltas { batch.merge(delta) })
   timed("set: snapshot through JSON", () => {
-    restored = AddWinsSet.restore("cy", json.decode<Delta<Int>>(json.encode(bo.snapshot())))
+    restored = AddWinsSet.restore("cy", json.decode_strict<Delta<Int>>(json.encode(bo.snapshot())))
     verify(restored.elements() == ann.elements(), "the same elements")
   })
 

@@ -217,7 +217,7 @@ fn check_map<K: Key + Ordered + Copy + Owned + Json, Element: Key + Ordered + Co
       }
       :receive(choice) => {
         (delta, history) = network[pick(choice, network.size)]
-        map.apply(json.decode<MapDelta<K, Element>>(json.encode(delta)))
+        map.apply(json.decode_strict<MapDelta<K, Element>>(json.encode(delta)))
         model.learn(history)
       }
       :merge(first, second) => {

@@ -12,7 +12,7 @@ OldProduct is Ordered
 
 // test/readme.sh checks that README.md and the demo read a delta with this same call.
 fn read<Item: Equal + Copy + Owned + Json>(message: Str) -> Delta<Item> {
-  json.decode<Delta<Item>>(message)
+  json.decode_strict<Delta<Item>>(message)
 }
 
 fn receive<Element: Key + Ordered + Copy + Owned + Json>(

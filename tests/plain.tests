@@ -2,7 +2,14 @@ import bytes
 import json
 import replicated { AddWinsSet, Delta, Entry, MapDelta, NestedMap, PlainDelta, Run }
 
-fn read(text: Str) -> Delta<Text> { json.decode<Delta<Text>>(text) }
+// README.md asks for the strict reader, but programs that use the other one still work.
+fn read(text: Str) -> Delta<Text> {
+  if each(true, false) {
+    json.decode_strict<Delta<Text>>(text)
+  } else {
+    json.decode<Delta<Text>>(text)
+  }
+}
 
 test "a set's deltas have this JSON" {
   var ann = AddWinsSet<Text>.new("ann")
@@ -65,6 +72,7 @@ test "any delta reads back the same from JSON and from bytes" (
 ) {
   delta = Delta.from_plain(plain) catch replicated.TagReused(_) { return }
   expect json.decode<MapDelta<Text, Int>>(json.encode(delta)).to_plain() == delta.to_plain()
+  expect json.decode_strict<MapDelta<Text, Int>>(json.encode(delta)).to_plain() == delta.to_plain()
   expect bytes.try_decode<MapDelta<Text, Int>>(bytes.encode(delta))?.to_plain() == delta.to_plain()
 }
 

@@ -7,7 +7,7 @@ test "a restored replica doesn't reuse the tag of something that it had removed"
   bo.apply(ann.remove("milk"))
   saved = json.encode(ann.snapshot())
 
-  var restored = AddWinsSet.restore("ann", json.decode<Delta<Text>>(saved))
+  var restored = AddWinsSet.restore("ann", json.decode_strict<Delta<Text>>(saved))
   bo.apply(restored.add("tea"))
   expect bo.elements() == ["tea"]
 }
