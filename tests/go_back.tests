@@ -120,6 +120,24 @@ test "going back doesn't reuse a tag of the replica's own that only the snapshot
   expect ann.bookkeeping().gaps == 0
 }
 
+// Returns Ann's save with just her milk, and Bo, who has also seen her add and remove tea.
+fn outdated_save() -> (Delta<Text>, Words) {
+  var ann = Words.new("ann"), bo = Words.new("bo")
+  bo.apply(ann.add("milk"))
+  save = ann.snapshot()
+  for delta in [ann.add("tea"), ann.remove("tea")] { bo.apply(delta) }
+  (save, bo)
+}
+
+test "an addition that's made after going back isn't lost" {
+  var (save, bo) = outdated_save()
+  var ann = Words.restore("ann", save)
+  _ = ann.go_back_to(bo.snapshot()) catch _ { return }
+  bo.apply(ann.add("jam"))
+  ann.apply(bo.answer(ann.summary()))
+  expect ann.elements() == ["jam", "milk"] and bo.elements() == ["jam", "milk"]
+}
+
 test "going back needs a counter for each missing element, or it changes nothing" {
   var (ann, _, save) = saved_list()
   _ = ann.add("tea")
