@@ -97,3 +97,41 @@ pub fn map_going_back_harms_nobody(
 
   anyone.apply(map.go_back_to(save))
 }
+
+// Once a replica has gone back to a peer's snapshot, that peer never ignores its next addition.
+// Nothing is asked of either, so the replica may come from a save that's out of date.
+pub fn set_is_heard_after_going_back(edit set: Words, edit peer: Words, element: Text) {
+  claim if succeeds { peer.has(element) }
+
+  _ = set.go_back_to(peer.snapshot())
+  peer.apply(set.add(element))
+}
+
+pub fn map_is_heard_after_going_back(
+  edit map: Lists,
+  edit peer: Lists,
+  path: List<Text>,
+  element: Text,
+) {
+  claim if succeeds { peer.has(path, element) }
+
+  _ = map.go_back_to(peer.snapshot())
+  peer.apply(map.add(path, element))
+}
+
+// Whatever the snapshot, going back opens no gap in any replica's counters.
+pub fn set_going_back_skips_nothing(edit set: Words, save: Delta<Text>, tag: Tag) {
+  claim if set.snapshot().has_seen(tag) and set.snapshot().has_gap_before(tag) {
+    (old set).snapshot().has_seen(tag)
+  }
+
+  _ = set.go_back_to(save)
+}
+
+pub fn map_going_back_skips_nothing(edit map: Lists, save: MapDelta<Text, Text>, tag: Tag) {
+  claim if map.snapshot().has_seen(tag) and map.snapshot().has_gap_before(tag) {
+    (old map).snapshot().has_seen(tag)
+  }
+
+  _ = map.go_back_to(save)
+}
