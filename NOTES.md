@@ -33,6 +33,8 @@
 15. Going back leaves alone an element that's both here and in the snapshot, and its delta doesn't
     mention it. If it fails, it changes nothing.
 16. A delta that's read as README.md shows never loses a field of a key or an element.
+17. Going back never succeeds with a snapshot that has seen a tag of the replica's own beyond its
+    counter, and never skips a counter.
 
 ## Other rules that a user would notice
 - Comparisons are the types' own `==` and `<`, and not functions that are passed in.
@@ -60,7 +62,7 @@
   summary names it once. So with a very long identity, an answer can be far larger than the summary.
 - Going back adds each missing element once, under a new tag of the replica's own. It takes in none
   of the snapshot's tags, so a snapshot is never refused for one tag on two items.
-- Those new tags also come after any of the replica's own that only the snapshot knows, which leaves
-  a gap until those arrive. If nothing is missing, the counter stays where it was.
+- Those new tags follow the highest of its own that the replica has seen. A tag of its own that only
+  the snapshot knows, in a gap below that, doesn't make it out of date.
 - Neither a delta nor a summary says which set or map it's for. The caller keeps those apart.
 - An identity that has ever added something is remembered for good, as one run.

@@ -107,13 +107,20 @@ fn main() {
 }
 ```
 
-The snapshot may be from any replica of the same set or map, and of any age. Any delta serves as one,
-and holds what a replica restored from it would.
+The snapshot may be from any replica of the same set or map, and of any age, with one exception
+below. Any delta serves as one, and holds what a replica restored from it would.
 - An element that's only here is removed. As with any removal, an addition that this replica hadn't
   seen survives.
 - An element that's only in the snapshot is added again, under a new tag of this replica's.
 - An element that's in both is left alone, and the delta doesn't mention it. So a concurrent removal
   still takes it, and going back to what's already held returns an empty delta.
+
+**Going back fails with `OutOfDate`** if the snapshot has seen a tag of the replica's own beyond the
+replica's counter, whether or not anything is missing. The replica came from a save that's out of
+date, so its peers could ignore what it adds next. **Restore that save under a new identity,** and
+then go back. Applying the snapshot stops the failure too, but isn't safe, since another peer may
+have later tags still. For the same reason, going back without a failure doesn't show that a save is
+up to date.
 
 ## What you bring
 - **Key and element types** that have `==` and `<`, such as text, integers, tuples, lists, or a
@@ -162,9 +169,9 @@ one, start with `Delta<Element>.new()` and call `merge(delta)` for each.
 
 `apply` and `merge` fail with `TagReused` if one tag is live on two different items, which means
 that an identity was shared, a counter went backwards, or an item was changed on its way. That can't
-always be noticed. `add` and `put` fail with `CounterExhausted` once the counter is at 2^63 - 1, and `go_back_to` does if the
-missing elements would take it past that. It counts on from the replica's highest tag, here or in
-the snapshot. A failure changes nothing.
+always be noticed. `add` and `put` fail with `CounterExhausted` once the counter is at 2^63 - 1, and
+`go_back_to` does if the missing elements would take it past that. If the replica is also out of
+date, it fails with `OutOfDate` instead. A failure changes nothing.
 
 An edit or an `apply` takes a few searches for each tag that it removes, and each addition and run
 in its delta. That's some microseconds for a small delta in a replica of a million items, and about
@@ -211,7 +218,8 @@ The proofs assume that a save which keeps its identity knows of every addition t
 
 Of a whole group, of any size, whose replicas edit, deliver, merge, send snapshots, answer summaries,
 go back to each other's snapshots or deltas and are restored, in any order:
-- † No two additions get the same tag, no counter is skipped, and no call fails with `TagReused`.
+- † No two additions get the same tag, no counter is skipped, and no call fails with `TagReused` or
+  `OutOfDate`.
 - † Replicas that are then given every delta end up in the same state, with no gaps. One that was
   restored needs any deltas that its save lacks, even if it had them before.
 
@@ -244,10 +252,14 @@ Of going back, to any snapshot or other delta:
 - The replica then holds just what one restored from that snapshot would.
 - † So does any replica that stood the same as it, once it applies the delta.
 - The delta adds just the elements that were missing, and removes just those that the snapshot lacks.
-  Going back to what's already held can't fail, and returns an empty delta.
+  Going back to what's already held returns an empty delta, unless the replica is out of date.
 - † Nobody who applies the delta loses an element that the snapshot holds, or an addition that the
   replica which went back hadn't seen.
-- It fails just when more elements are missing than there are counters left, and then changes nothing.
+- It fails with `OutOfDate` just when the snapshot has seen a tag of the replica's own beyond its
+  counter. Otherwise it fails just when more elements are missing than there are counters left.
+  Either way it changes nothing.
+- It never skips a counter. Once a replica has gone back to a peer's snapshot, that peer doesn't
+  ignore its next addition. Both hold even if the replica came from a save that's out of date.
 
 Of reading a replica:
 - `has`, `elements`, `has_key`, `keys`, `entries` and `is_empty` show exactly what's live. Each
@@ -275,9 +287,9 @@ call. They're proved with the laws, as `stet prove proved.stet` shows.
 
 ## What's checked at run time
 JSON and bytes are refused if a counter is below 1, or a run ends before it starts. `Delta.from_plain`,
-`merge` and `apply` refuse one tag on two items, but only while both are live. Nothing checks that an
-identity is new, that a save is up to date, that a delta is for this set or map, or that a peer is
-honest.
+`merge` and `apply` refuse one tag on two items, but only while both are live. `go_back_to` refuses
+a snapshot which shows that the replica is out of date. Nothing else checks that a save is up to date.
+Nothing checks that an identity is new, that a delta is for this set or map, or that a peer is honest.
 
 ## What's only tested
 - The laws for keys and elements of other types, such as a record. Three replicas are compared with

@@ -46,6 +46,16 @@ CounterExhausted is Shown {
   fn text(self) -> Text { "the replica's counter can't go any higher" }
 }
 
+// A snapshot has seen a tag of the replica's own that's beyond the replica's counter. So the
+// replica came from a save that's out of date, and has to be restored under a new identity.
+pub data OutOfDate {}
+
+OutOfDate is Shown {
+  fn text(self) -> Text {
+    "the replica is out of date, since the snapshot has seen its later tags"
+  }
+}
+
 // Returns a delta that changes nothing, to merge others into.
 pub fn Delta.new() -> Delta<Item> {
   claim every tag: Tag { not result.has_seen(tag) }

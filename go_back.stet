@@ -8,17 +8,19 @@ internal fn Delta.edit_back_to<Item: Key + Copy + Owned>(
   self,
   snapshot: Delta<Item>,
   replica: Str,
-) -> Delta<Item> fails CounterExhausted {
-  claim fails == @lacks_counters_for(snapshot, replica)
+) -> Delta<Item> fails OutOfDate | CounterExhausted {
+  claim fails == (@is_outdated_by(snapshot, replica) or @lacks_counters_for(snapshot, replica))
+  claim (fails OutOfDate {}) == @is_outdated_by(snapshot, replica)
   claim if succeeds { result.is_difference_of(self, snapshot) }
-  claim if succeeds { result.adds_under_next_tags(replica, self, snapshot) }
+  claim if succeeds { result.adds_under_next_tags(replica, self) }
+
+  // Counting on from the snapshot's tags wouldn't be safe, since a peer may have later ones still.
+  last = @seen.last_counter(replica)
+  if snapshot.seen.last_counter(replica) > last { fail OutOfDate {} }
 
   wanted = snapshot.items()
   missing = wanted.difference(@items())
   proof difference_is_counted(missing, snapshot.live_items(), @live_items())
-
-  // The snapshot may be newer than this state, and know of later tags of the replica's own.
-  last = max(@seen.last_counter(replica), snapshot.seen.last_counter(replica))
   if missing.size > Int.max_value() - last { fail CounterExhausted {} }
 
   var delta = Delta<Item>.removing(@tags_outside(wanted))
@@ -103,22 +105,22 @@ pub spec fn Delta.is_difference_of(self, before: Delta<Item>, snapshot: Delta<It
     }
 }
 
-// Whether each live tag is the replica's own, is new to both `before` and the snapshot, and skips
-// no counter.
-pub spec fn Delta.adds_under_next_tags(
-  self,
-  replica: Str,
-  before: Delta<Item>,
-  snapshot: Delta<Item>,
-) -> Bool {
+// Whether each live tag is the replica's own, is beyond its counter in `before`, and skips no
+// counter.
+pub spec fn Delta.adds_under_next_tags(self, replica: Str, before: Delta<Item>) -> Bool {
   every tag: Tag {
     if @item_at(tag) is not none {
       tag.replica == replica
-        and not (before.has_seen(tag) or snapshot.has_seen(tag))
-        and not (@has_gap_before(tag)
-          and before.has_gap_before(tag)
-          and snapshot.has_gap_before(tag))
+        and tag.counter > before.seen.last_counter(replica)
+        and not (@has_gap_before(tag) and before.has_gap_before(tag))
     }
+  }
+}
+
+// Whether a snapshot has seen a tag of the replica's own that's beyond its counter in this state.
+pub spec fn Delta.is_outdated_by(self, snapshot: Delta<Item>, replica: Str) -> Bool {
+  any tag: Tag {
+    tag.replica == replica and snapshot.has_seen(tag) and tag.counter > @seen.last_counter(replica)
   }
 }
 
@@ -132,8 +134,7 @@ pub spec fn Delta.lacks_counters_for<Item: Key + Copy + Owned>(
 
   missing = snapshot.live_items().difference(@live_items())
   prove if @holds_the_same_as(snapshot) { missing == SpecSet<Item>() }
-  last = max(@seen.last_counter(replica), snapshot.seen.last_counter(replica))
-  last + missing.size() > Int.max_value()
+  @seen.last_counter(replica) + missing.size() > Int.max_value()
 }
 
 spec fn Delta.live_items<Item: Key + Copy + Owned>(self) -> SpecSet<Item> {

@@ -1,7 +1,7 @@
 // One replica of a nested map, which is an add-wins set of entries that each carry their whole
 // path. Keys have no tags of their own, so removing one can't take an addition that it hadn't seen.
 
-import ./delta { Addition, Bookkeeping, CounterExhausted, Delta, TagReused }
+import ./delta { Addition, Bookkeeping, CounterExhausted, Delta, OutOfDate, TagReused }
 import ./index { is_ascending }
 import ./path_index { Entry, PathIndex, are_in_order }
 import ./seen { Tag }
@@ -169,11 +169,15 @@ pub fn NestedMap.remove_key(edit self, path: List<K>) -> MapDelta<K, Element> {
 }
 
 // Makes this map hold just the elements that a snapshot holds, at the same paths, and returns the
-// delta to send. The snapshot may be from any replica of this map, and of any age. An entry that's
-// in both is left alone. If this fails, the map is left as it was.
+// delta to send. The snapshot may be from any replica of this map, and of any age, unless it has
+// seen a tag of this replica's beyond its counter. An entry that's in both is left alone. If this
+// fails, the map is left as it was.
 pub fn NestedMap.go_back_to(edit self, snapshot: MapDelta<K, Element>) -> MapDelta<K, Element>
-    fails CounterExhausted {
-  claim fails == (old @state).lacks_counters_for(snapshot, @replica)
+    fails OutOfDate | CounterExhausted {
+  spec is_out_of_date = (old @state).is_outdated_by(snapshot, old @replica)
+
+  claim fails == (is_out_of_date or (old @state).lacks_counters_for(snapshot, @replica))
+  claim (fails OutOfDate {}) == is_out_of_date
   claim if succeeds {
     @state.is_merge_of(old @state, result) and @state.holds_the_same_as(snapshot)
   } else {
@@ -181,7 +185,7 @@ pub fn NestedMap.go_back_to(edit self, snapshot: MapDelta<K, Element>) -> MapDel
   }
 
   claim if succeeds { result.is_difference_of(old @state, snapshot) }
-  claim if succeeds { result.adds_under_next_tags(@replica, old @state, snapshot) }
+  claim if succeeds { result.adds_under_next_tags(@replica, old @state) }
 
   delta = @state.edit_back_to(snapshot, @replica)
   @absorb(delta)

@@ -54,3 +54,4 @@ pub type Bookkeeping = delta.Bookkeeping
 // The ways that a call can fail.
 pub type TagReused = delta.TagReused
 pub type CounterExhausted = delta.CounterExhausted
+pub type OutOfDate = delta.OutOfDate

@@ -1,6 +1,6 @@
 // One replica of an add-wins set.
 
-import ./delta { Addition, Bookkeeping, CounterExhausted, Delta, TagReused }
+import ./delta { Addition, Bookkeeping, CounterExhausted, Delta, OutOfDate, TagReused }
 import ./index { Index, is_ascending }
 import ./seen { Tag }
 import ./summary { Standing, Summary }
@@ -100,11 +100,15 @@ pub fn AddWinsSet.clear(edit self) -> Delta<Element> {
 }
 
 // Makes this set hold just the elements that a snapshot holds, and returns the delta to send. The
-// snapshot may be from any replica of this set, and of any age. An element that's in both is left
-// alone. If this fails, the set is left as it was.
+// snapshot may be from any replica of this set, and of any age, unless it has seen a tag of this
+// replica's beyond its counter. An element that's in both is left alone. If this fails, the set is
+// left as it was.
 pub fn AddWinsSet.go_back_to(edit self, snapshot: Delta<Element>) -> Delta<Element>
-    fails CounterExhausted {
-  claim fails == (old @state).lacks_counters_for(snapshot, @replica)
+    fails OutOfDate | CounterExhausted {
+  spec is_out_of_date = (old @state).is_outdated_by(snapshot, old @replica)
+
+  claim fails == (is_out_of_date or (old @state).lacks_counters_for(snapshot, @replica))
+  claim (fails OutOfDate {}) == is_out_of_date
   claim if succeeds {
     @state.is_merge_of(old @state, result) and @state.holds_the_same_as(snapshot)
   } else {
@@ -112,7 +116,7 @@ pub fn AddWinsSet.go_back_to(edit self, snapshot: Delta<Element>) -> Delta<Eleme
   }
 
   claim if succeeds { result.is_difference_of(old @state, snapshot) }
-  claim if succeeds { result.adds_under_next_tags(@replica, old @state, snapshot) }
+  claim if succeeds { result.adds_under_next_tags(@replica, old @state) }
 
   delta = @state.edit_back_to(snapshot, @replica)
   @absorb(delta)

@@ -13,7 +13,9 @@ pub fn sets_go_back(
   proved require set.snapshot().is_summarized_by(summary), twin.snapshot().stands(:same, summary)
   proved require not twin.snapshot().conflicts_with(set.snapshot())
 
-  claim fails == (old set).snapshot().lacks_counters_for(save, old set.replica)
+  claim fails
+    == ((old set).snapshot().is_outdated_by(save, old set.replica)
+      or (old set).snapshot().lacks_counters_for(save, old set.replica))
   claim if succeeds { result and twin.snapshot().means_the_same_as(set.snapshot()) }
 
   twin.apply(set.go_back_to(save))
@@ -34,7 +36,9 @@ pub fn maps_go_back(
   proved require map.snapshot().is_summarized_by(summary), twin.snapshot().stands(:same, summary)
   proved require not twin.snapshot().conflicts_with(map.snapshot())
 
-  claim fails == (old map).snapshot().lacks_counters_for(save, old map.replica)
+  claim fails
+    == ((old map).snapshot().is_outdated_by(save, old map.replica)
+      or (old map).snapshot().lacks_counters_for(save, old map.replica))
   claim if succeeds { result and twin.snapshot().means_the_same_as(map.snapshot()) }
 
   twin.apply(map.go_back_to(save))
@@ -45,12 +49,16 @@ pub fn maps_go_back(
   map.entries(path) == restored.entries(path) and twin.entries(path) == restored.entries(path)
 }
 
-// Going back to what's already held can't fail, changes nothing, and returns an empty delta.
+// Going back to what's already held changes nothing. It returns an empty delta, unless the replica
+// is out of date.
 pub fn set_stays_put(edit set: Words, save: Delta<Text>) -> Delta<Text> {
   proved require set.snapshot().holds_the_same_as(save)
 
-  claim succeeds and set.snapshot().means_the_same_as((old set).snapshot())
-  claim succeeds and every tag: Tag { not result.has_seen(tag) }
+  claim fails == (old set).snapshot().is_outdated_by(save, old set.replica)
+  claim set.snapshot().means_the_same_as((old set).snapshot())
+  claim if succeeds {
+    every tag: Tag { not result.has_seen(tag) }
+  }
 
   set.go_back_to(save)
 }
@@ -58,8 +66,11 @@ pub fn set_stays_put(edit set: Words, save: Delta<Text>) -> Delta<Text> {
 pub fn map_stays_put(edit map: Lists, save: MapDelta<Text, Text>) -> MapDelta<Text, Text> {
   proved require map.snapshot().holds_the_same_as(save)
 
-  claim succeeds and map.snapshot().means_the_same_as((old map).snapshot())
-  claim succeeds and every tag: Tag { not result.has_seen(tag) }
+  claim fails == (old map).snapshot().is_outdated_by(save, old map.replica)
+  claim map.snapshot().means_the_same_as((old map).snapshot())
+  claim if succeeds {
+    every tag: Tag { not result.has_seen(tag) }
+  }
 
   map.go_back_to(save)
 }

@@ -53,6 +53,7 @@ pub fn sets_never_reuse_a_tag(edit group: Group<SetReplica>, step: Step<SetEdit>
   proved require group.allows(step)
 
   claim never fails TagReused
+  claim never fails OutOfDate
 
   group.perform(step)
 }
@@ -61,6 +62,7 @@ pub fn maps_never_reuse_a_tag(edit group: Group<MapReplica>, step: Step<MapEdit>
   proved require group.allows(step)
 
   claim never fails TagReused
+  claim never fails OutOfDate
 
   group.perform(step)
 }
@@ -131,10 +133,12 @@ fn Group.make(edit self, who: Int, change: R.Edit) fails CounterExhausted {
   @sent.push(delta)
 }
 
-fn Group.go_back(edit self, who: Int, save: Int) fails CounterExhausted {
+fn Group.go_back(edit self, who: Int, save: Int) fails OutOfDate | CounterExhausted {
   require 0 <= who < @members.size, 0 <= save < @sent.size
 
-  // Nor does one that brings an element back.
+  claim never fails OutOfDate {}
+
+  // An addition that brings an element back never gets a tag that has been used, either.
   claim if succeeds {
     @sent.size == old @sent.size + 1 and every tag: Tag {
       if @sent[@sent.size - 1].item_at(tag) is not none { not was_sent(tag, old @sent) }
@@ -143,10 +147,10 @@ fn Group.go_back(edit self, who: Int, save: Int) fails CounterExhausted {
 
   spec name = @members[who].name()
   spec before = @members[who].state()
-  delta = @members[who].go_back_to(@sent[save])
 
-  // A save has none of the replica's own tags that it doesn't know, so no counter is skipped.
+  // A save has none of the replica's own tags that it doesn't know, so it's never out of date.
   prove is_up_to_date(name, before, @sent[save])
+  delta = @members[who].go_back_to(@sent[save])
   proof edit_is_sound(name, before, delta, @members[who].state(), @sent)
   prove every at in 0..@members.size {
     is_in_step(@members[at].name(), @members[at].state(), @sent + [delta])

@@ -15,7 +15,10 @@ pub trait Replica: Owned {
   snapshot(self) -> Delta<Self.Item>
   answer(self, asker: Summary) -> Delta<Self.Item>
   make(edit self, change: Self.Edit) -> Delta<Self.Item> fails CounterExhausted
-  go_back_to(edit self, snapshot: Delta<Self.Item>) -> Delta<Self.Item> fails CounterExhausted
+
+  go_back_to(edit self, snapshot: Delta<Self.Item>) -> Delta<Self.Item>
+    fails OutOfDate | CounterExhausted
+
   apply(edit self, delta: Delta<Self.Item>) fails TagReused
 }
 
@@ -39,7 +42,8 @@ pub SetReplica is Replica {
     edit_set(edit @set, change)
   }
 
-  fn go_back_to(edit self, snapshot: Delta<Text>) -> Delta<Text> fails CounterExhausted {
+  fn go_back_to(edit self, snapshot: Delta<Text>) -> Delta<Text>
+      fails OutOfDate | CounterExhausted {
     @set.go_back_to(snapshot)
   }
 
@@ -70,7 +74,7 @@ pub MapReplica is Replica {
   }
 
   fn go_back_to(edit self, snapshot: MapDelta<Text, Text>) -> MapDelta<Text, Text>
-      fails CounterExhausted {
+      fails OutOfDate | CounterExhausted {
     @map.go_back_to(snapshot)
   }
 

@@ -1,10 +1,13 @@
 import json
-import replicated { AddWinsSet, CounterExhausted, Delta, Entry, NestedMap, PlainDelta, Run, Tag }
+import replicated {
+  AddWinsSet, CounterExhausted, Delta, Entry, NestedMap, OutOfDate, PlainDelta, Run, Tag,
+}
 
 type Words = AddWinsSet<Text>
 type Groups = NestedMap<Text, Int>
 
 const nothing = `{"added":[],"seen":[]}`
+const just_milk = `{"added":[{"tag":{"replica":"ann","counter":1},"item":"milk"}],"seen":[{"replica":"ann","first":1,"last":1}]}`
 
 // Returns Ann and Bo, who both hold her milk and eggs, and her snapshot.
 fn saved_list() -> (Words, Words, Delta<Text>) {
@@ -107,19 +110,6 @@ test "a snapshot that has one of this set's tags on another item still serves" {
   expect ann.elements() == ["tea"] and bo.elements() == ["tea"]
 }
 
-test "going back doesn't reuse a tag of the replica's own that only the snapshot knows" {
-  var (ann, bo, save) = saved_list()
-  for delta in [ann.add("tea"), ann.remove("tea"), ann.add("jam")] { bo.apply(delta) }
-
-  ann = Words.restore("ann", save)
-  delta = ann.go_back_to(bo.snapshot())
-  expect delta.to_plain().seen == [Run { replica: "ann", first: 5, last: 5 }]
-  bo.apply(delta)
-  ann.apply(bo.snapshot())
-  expect ann.elements() == ["eggs", "jam", "milk"] and bo.elements() == ann.elements()
-  expect ann.bookkeeping().gaps == 0
-}
-
 // Returns Ann's save with just her milk, and Bo, who has also seen her add and remove tea.
 fn outdated_save() -> (Delta<Text>, Words) {
   var ann = Words.new("ann"), bo = Words.new("bo")
@@ -129,13 +119,78 @@ fn outdated_save() -> (Delta<Text>, Words) {
   (save, bo)
 }
 
+test "going back fails if the snapshot shows that the replica is out of date, and changes nothing" {
+  var (save, bo) = outdated_save()
+  if each(false, true) { _ = bo.add("rice") }
+  var ann = Words.restore("ann", save)
+  expect ann.go_back_to(bo.snapshot()) fails OutOfDate {}
+  expect json.encode(ann.snapshot()) == just_milk and ann.elements() == ["milk"]
+}
+
+test "a map that's out of date fails in the same way" {
+  var ann = NestedMap<Text, Text>.new("ann"), bo = NestedMap<Text, Text>.new("bo")
+  bo.apply(ann.add(["list"], "milk"))
+  save = ann.snapshot()
+  for delta in [ann.add(["list"], "tea"), ann.remove(["list"], "tea")] { bo.apply(delta) }
+  if each(false, true) { _ = bo.add(["list"], "rice") }
+
+  ann = NestedMap.restore("ann", save)
+  expect ann.go_back_to(bo.snapshot()) fails OutOfDate {}
+  expect ann.snapshot().to_plain() == save.to_plain() and ann.elements(["list"]) == ["milk"]
+}
+
 test "an addition that's made after going back isn't lost" {
   var (save, bo) = outdated_save()
-  var ann = Words.restore("ann", save)
-  _ = ann.go_back_to(bo.snapshot()) catch _ { return }
-  bo.apply(ann.add("jam"))
+  tag = each(Tag { replica: "ann-2", counter: 1 }, Tag { replica: "ann", counter: 3 })
+  var ann = Words.restore(tag.replica, save)
+
+  // To keep her identity, she has to learn of her later tags.
+  if ann.replica == "ann" {
+    expect ann.go_back_to(bo.snapshot()) fails OutOfDate {}
+    ann.apply(bo.snapshot())
+  }
+
+  expect json.encode(ann.go_back_to(bo.snapshot())) == nothing
+  jam = ann.add("jam")
+  expect jam.to_plain().added[0].tag == tag
+  bo.apply(jam)
   ann.apply(bo.answer(ann.summary()))
   expect ann.elements() == ["jam", "milk"] and bo.elements() == ["jam", "milk"]
+}
+
+test "going back doesn't count on from a tag of the replica's own that only the snapshot knows" {
+  var (ann, bo, save) = saved_list()
+  for delta in [ann.add("tea"), ann.remove("tea"), ann.add("jam")] { bo.apply(delta) }
+
+  ann = Words.restore("ann", save)
+  expect ann.go_back_to(bo.snapshot()) fails OutOfDate {}
+  ann.apply(bo.snapshot())
+  expect ann.elements() == ["eggs", "jam", "milk"] and bo.elements() == ann.elements()
+  expect ann.bookkeeping().gaps == 0
+}
+
+test "a tag of the replica's own that's in a gap below its counter doesn't make it out of date" {
+  var first = Words.new("ann")
+  var ann = Words.restore("ann", first.add("milk"))
+  _ = first.add("tea")
+  ann.apply(anns_removal(3, 3))
+  expect json.encode(ann.go_back_to(first.snapshot()))
+    == `{"added":[{"tag":{"replica":"ann","counter":4},"item":"tea"}],`
+      + `"seen":[{"replica":"ann","first":4,"last":4}]}`
+}
+
+test "being out of date wins over running out of counters" {
+  var snapshot = json.decode_strict<Delta<Text>>(just_milk), ann = Words.new("ann")
+  snapshot.merge(anns_removal(2, Int.max_value()))
+  expect ann.go_back_to(snapshot) fails OutOfDate {}
+  expect json.encode(ann.snapshot()) == nothing
+  expect ann.add("tea").to_plain().added[0].tag == Tag { replica: "ann", counter: 1 }
+
+  // Now she also has just one counter left, for two missing elements.
+  var bo = Words.new("bo")
+  snapshot.merge(bo.add("eggs"))
+  ann.apply(anns_removal(2, Int.max_value() - 1))
+  expect ann.go_back_to(snapshot) fails OutOfDate {}
 }
 
 test "going back needs a counter for each missing element, or it changes nothing" {
@@ -154,7 +209,7 @@ test "going back needs a counter for each missing element, or it changes nothing
   }
 
   // Removing takes no counter.
-  _ = ann.go_back_to(anns_removal(1, Int.max_value()))
+  _ = ann.go_back_to(anns_removal(1, Int.max_value() - spare))
   expect ann.is_empty()
 }
 
