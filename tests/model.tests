@@ -2,7 +2,9 @@
 
 import json { Json }
 import random
-import replicated { AddWinsSet, Bookkeeping, Delta, Entry, MapDelta, NestedMap, Standing }
+import replicated {
+  AddWinsSet, Bookkeeping, Delta, Entry, MapDelta, NestedMap, OutOfDate, Standing,
+}
 
 type Who = Int where 0 <= it <= 2
 type Keys = List<u8> where it.size <= 3
@@ -54,7 +56,7 @@ fn names_from(replicas: [Text], keys: [Text], elements: [Product]) -> Names<Text
   }
 }
 
-// An addition is named by its replica, and by how many that replica had made.
+// An addition is named by its replica, and by one more than that replica's counter.
 type Id = (Int, Int)
 
 // All that a replica, or a message, has heard of. It only grows.
@@ -75,6 +77,11 @@ fn History.contents(self) -> List<Entry<Int, Int>> {
   entries
 }
 
+// Returns the highest of a replica's additions that has been heard of, or 0.
+fn History.counter(self, who: Int) -> Int {
+  (@added.keys() + @tombstones.keys()).filter(id => id.0 == who).map(id => id.1).max() else 0
+}
+
 // Makes an edit, and returns its message.
 fn History.change(
   edit self,
@@ -87,9 +94,7 @@ fn History.change(
     if removes(entry) { _ = message.tombstones.add(id) }
   }
 
-  if adds is some(entry) {
-    message.added[(who, @added.count((id, _) => id.0 == who) + 1)] = entry
-  }
+  if adds is some(entry) { message.added[(who, @counter(who) + 1)] = entry }
 
   @learn(message)
   message
@@ -158,13 +163,15 @@ fn is_under(entry: Entry<Int, Int>, path: [Int]) -> Bool {
 }
 
 // A u8 picks one of the messages so far. It stays on the network, and so may be delivered again.
-// Summaries stay too, so any replica may answer one, however old it is.
+// Summaries stay too, so any replica may answer one, however old it is. In `restore_and_go_back`, a
+// spare copy is restored from any message, which may be out of date. It never sends anything.
 type Step =
   | add(Keys, u8)
   | put(Keys, u8)
   | remove(Keys, u8)
   | remove_key(Keys)
   | go_back(u8)
+  | restore_and_go_back(u8, u8)
   | receive(u8)
   | merge(u8, u8)
   | send_snapshot
@@ -214,6 +221,19 @@ fn check_map<K: Key + Ordered + Copy + Owned + Json, Element: Key + Ordered + Co
         message = model.go_back_to(history, who, names.replicas)
         expect_same_tags(names.replicas, delta, message)
         network.push((delta, message))
+      }
+      :restore_and_go_back(first, second) => {
+        (save, saved) = network[pick(first, network.size)]
+        (snapshot, history) = network[pick(second, network.size)]
+        var spare = NestedMap.restore(names.replicas[who], save), spare_model = copy saved
+        if history.counter(who) > saved.counter(who) {
+          expect spare.go_back_to(snapshot) fails OutOfDate {}
+        } else {
+          message = spare_model.go_back_to(history, who, names.replicas)
+          expect_same_tags(names.replicas, spare.go_back_to(snapshot), message)
+        }
+
+        expect_same_tags(names.replicas, spare.snapshot(), spare_model)
       }
       :receive(choice) => {
         (delta, history) = network[pick(choice, network.size)]
@@ -289,6 +309,7 @@ type SetStep =
   | remove(u8)
   | clear
   | go_back(u8)
+  | restore_and_go_back(u8, u8)
   | receive(u8)
   | send_snapshot
   | ask
@@ -324,6 +345,19 @@ fn check_set<K, Element: Key + Ordered + Copy + Owned + Json>(
         message = model.go_back_to(history, who, names.replicas)
         expect_same_tags(names.replicas, delta, message)
         network.push((delta, message))
+      }
+      :restore_and_go_back(first, second) => {
+        (save, saved) = network[pick(first, network.size)]
+        (snapshot, history) = network[pick(second, network.size)]
+        var spare = AddWinsSet.restore(names.replicas[who], save), spare_model = copy saved
+        if history.counter(who) > saved.counter(who) {
+          expect spare.go_back_to(snapshot) fails OutOfDate {}
+        } else {
+          message = spare_model.go_back_to(history, who, names.replicas)
+          expect_same_tags(names.replicas, spare.go_back_to(snapshot), message)
+        }
+
+        expect_same_tags(names.replicas, spare.snapshot(), spare_model)
       }
       :receive(choice) => {
         (delta, history) = network[pick(choice, network.size)]
@@ -416,6 +450,9 @@ test "maps agree with the model over a long run that keeps going back" {
     steps.extend(stretch)
     sent_since = stretch.count(((_, step)) => step is not :receive(_) | :ask | :restart)
     steps.push((rng.below(3), :go_back(u8(sent_since))))
+    for who in 0..3 {
+      steps.push((who, :restore_and_go_back(u8(rng.below(30)), u8(rng.below(30)))))
+    }
   }
 
   check_map(awkward(), steps, seed)
