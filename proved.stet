@@ -10,8 +10,8 @@ import json
 import ./index { is_ascending }
 import ./path_index { are_in_order }
 import ./replicated {
-  AddWinsSet, CounterExhausted, Delta, Entry, MapDelta, NestedMap, OutOfDate, PlainDelta,
-  PlainSummary, Standing, Summary, Tag, TagReused,
+  AddWinsSet, Addition, CounterExhausted, Delta, Entry, MapDelta, NestedMap, OutOfDate, PlainDelta,
+  PlainSummary, Run, Span, Standing, Summary, Tag, TagReused,
 }
 import ./seen { fewest_runs_are_unique }
 

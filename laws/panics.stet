@@ -80,6 +80,40 @@ pub fn any_summary_is_answered(set: Words, map: Lists, relay: Delta<Text>, summa
   _ = (summary.to_plain(), json.encode(summary), bytes.encode(summary))
 }
 
+// These are the only parts of plain data that limit their numbers. Each is made from any numbers,
+// just as they were given, or else refused because they're bad.
+pub fn any_numbers_are_handed_over(
+  replica: Text,
+  first: Int,
+  last: Int,
+  tag: Tag,
+  item: Text,
+) -> (Run?, Span?, Addition<Text>?) {
+  spec is_a_run = 1 <= first <= last
+
+  claim never panics
+  claim terminates
+  claim if result.0 is some(run) {
+    is_a_run and run.replica == replica and run.first == first and run.last == last
+  } else {
+    not is_a_run
+  }
+
+  claim if result.1 is some(span) {
+    is_a_run and span.0 == first and span.1 == last
+  } else {
+    not is_a_run
+  }
+
+  claim if result.2 is some(addition) {
+    tag.counter >= 1 and addition.tag == tag and addition.item == item
+  } else {
+    tag.counter < 1
+  }
+
+  (Run { replica, first, last }, Span.of((first, last)), Addition { tag, item })
+}
+
 pub type SetEdit = add(Text) | remove(Text) | clear
 
 pub fn edit_set(edit set: Words, change: SetEdit) -> Delta<Text> {
