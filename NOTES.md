@@ -35,6 +35,7 @@
 16. A delta that's read as README.md shows never loses a field of a key or an element.
 17. Going back never succeeds with a snapshot that has seen a tag of the replica's own beyond its
     counter, and never skips a counter.
+18. Bad numbers that are handed over as README.md shows are refused, and never cause a panic.
 
 ## Other rules that a user would notice
 - Comparisons are the types' own `==` and `<`, and not functions that are passed in.
@@ -51,6 +52,8 @@
 - A replica that applies one of its own tags that it didn't know moves its counter past that tag.
 - A plain delta may be unsorted, have repeats, or leave an addition's tag out of `seen`. It's refused
   if a list is missing, a counter is below 1, a run ends before it starts, or a tag has two items.
+- In a program's own format, it's `Run.of`, `Addition.of` and `Span.of` that refuse a bad number, by
+  returning none. Building one of those parts directly from a bad number panics.
 - Reading a delta strictly also refuses an unknown field outside its keys and elements, and a counter
   that's written as 3.0. A summary has no keys or elements, so it needn't be read strictly.
 - A plain summary may be unsorted, overlap, or repeat an identity. A tag in any live run is live, and

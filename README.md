@@ -208,6 +208,55 @@ A summary travels in the same way, as a `PlainSummary`, by `to_plain` and `Summa
 Each pair is a run's first and last counter. Identities and runs are written in ascending order, runs
 are as few as can be, and an identity with nothing seen is left out. What's read needn't be so tidy.
 
+## Your own format
+If your numbers come from outside, such as from database rows, make the plain data's parts with
+`Run.of`, `Addition.of` and `Span.of`. They take any Ints, and return none if a counter is below 1 or
+a run ends before it starts. Then refuse the whole message, since it means something else with a part
+left out. **Writing `Run { … }`, `Addition { … }` or a bare pair for a `Span` panics on such numbers.**
+
+```stet
+import you/replicated {
+  Addition, Delta, PlainDelta, PlainSummary, ReplicaSummary, Run, Span, Summary, Tag,
+}
+
+data BadRow {}
+
+fn read_delta(added: [(Str, Int, Str)], seen: [(Str, Int, Int)]) -> Delta<Text> {
+  var plain = PlainDelta<Text> { added: [], seen: [] }
+  for (replica, counter, item) in added {
+    plain.added.push(Addition<Text>.of(Tag { replica, counter }, item) else fail BadRow {})
+  }
+
+  for (replica, first, last) in seen {
+    plain.seen.push(Run.of(replica, first, last) else fail BadRow {})
+  }
+
+  Delta.from_plain(plain)
+}
+
+fn read_summary(replica: Str, seen: [(Int, Int)], live: [(Int, Int)]) -> Summary {
+  listed = ReplicaSummary {
+    replica,
+    seen: seen.map(pair => Span.of(pair) else fail BadRow {}),
+    live: live.map(pair => Span.of(pair) else fail BadRow {}),
+  }
+
+  Summary.from_plain(PlainSummary { replicas: [listed] })
+}
+
+fn main() {
+  delta = read_delta([("ann", 2, "milk")], [("ann", 1, 2)])
+  summary = read_summary("ann", [(1, 2)], [(2, 2)])
+  Console.print("{delta.standing(summary)}")  // same
+
+  _ = read_delta([], [("ann", 3, 2)]) catch BadRow(_) {
+    Console.print("refused")  // refused
+  }
+}
+```
+
+If a number is of a wider type, such as u64, convert it with `Int.of`, which can refuse it too.
+
 ## What's proved
 These rules are proved for keys and elements of Text. For other types they're only tested.
 
@@ -272,9 +321,8 @@ Of reading a replica:
 Of bad input, short of running out of memory or filling a table with 2^48 entries:
 - Reading any JSON or bytes as a delta or a summary can't panic or loop forever.
 - Nor can any call on a replica, a delta or a summary, whatever you pass it.
-- That includes `from_plain`, but not building the plain data yourself. Making a `Run`, an `Addition`
-  or a `Span` panics if a counter is below 1, or if a run ends before it starts. So if you read your
-  own format, check those numbers first.
+- That includes `from_plain`, and `Run.of`, `Addition.of` and `Span.of`. Those three refuse just the
+  bad numbers, and keep the rest as they were given. Building a part in any other way isn't covered.
 
 If your program has claims that rely on the package's, it proves those again for its own types.
 slow/importers.sh tries that for six pairs of types. `stet test --scripts` doesn't run it, so run it

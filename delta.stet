@@ -22,6 +22,11 @@ pub type Delta<Item: Equal + Copy + Owned> { live: SortedMap<Tag, Item>, seen: S
 pub data Addition<Item> { tag: Tag, item: Item }
   where tag.counter >= 1, "must have a counter of at least 1"
 
+// Makes an addition whose counter may be bad. It returns none where `Addition { … }` would panic.
+pub fn Addition.of<Item: Owned>(take tag: Tag, take item: Item) -> Addition<Item>? {
+  if tag.counter >= 1 { Addition { tag, item } } else { none }
+}
+
 // The additions that a merge took away and brought in.
 internal data Changes<Item> { dropped: List<Addition<Item>>, gained: List<Addition<Item>> }
 

@@ -13,6 +13,11 @@ Tag is Ordered
 pub data Run { replica: Text, first: Int, last: Int }
   where 1 <= first <= last, "must have 1 <= first <= last"
 
+// Makes a run from numbers that may be bad. It returns none where `Run { … }` would panic.
+pub fn Run.of(replica: Str, first: Int, last: Int) -> Run? {
+  if 1 <= first <= last { Run { replica, first, last } } else { none }
+}
+
 pub fn Run.has(self, tag: Tag) -> Bool {
   tag.replica == @replica and @first <= tag.counter <= @last
 }

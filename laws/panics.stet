@@ -111,7 +111,7 @@ pub fn any_numbers_are_handed_over(
     tag.counter < 1
   }
 
-  (Run { replica, first, last }, Span.of((first, last)), Addition { tag, item })
+  (Run.of(replica, first, last), Span.of((first, last)), Addition.of(tag, item))
 }
 
 pub type SetEdit = add(Text) | remove(Text) | clear

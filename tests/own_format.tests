@@ -1,4 +1,5 @@
-// A program that keeps deltas and summaries as database rows, and builds the plain data from them.
+// A program that keeps deltas and summaries as database rows, and builds the plain data from them
+// as README.md shows.
 
 import json
 import replicated {
@@ -8,12 +9,14 @@ import replicated {
 data BadRow {}
 
 // Each row is a run of "a", or the counter of its addition of milk.
-fn delta_from(runs: [(Int, Int)], counters: [Int]) -> Delta<Text>
-    fails BadRow | replicated.TagReused {
+fn delta_from(runs: [(Int, Int)], counters: [Int]) -> Delta<Text> {
   var plain = PlainDelta<Text> { added: [], seen: [] }
-  for (first, last) in runs { plain.seen.push(Run { replica: "a", first, last }) }
+  for (first, last) in runs {
+    plain.seen.push(Run.of("a", first, last) else fail BadRow {})
+  }
+
   for counter in counters {
-    plain.added.push(Addition { tag: Tag { replica: "a", counter }, item: "milk" })
+    plain.added.push(Addition.of(Tag { replica: "a", counter }, "milk") else fail BadRow {})
   }
 
   Delta.from_plain(plain)
