@@ -141,6 +141,12 @@ up to date.
   an answer. Otherwise an addition that's made after a crash can be silently lost. If a save may be
   out of date, restore it under a new identity. A replica can't be copied, since the copy would share
   its counter. Nothing stops you restoring one identity twice, so keep only one of them.
+- **Saves and messages that are kept intact,** as by a checksum that you test before you read one.
+  Damage can look like a true save. If one flipped bit turns a run's `"last":1` into `"last":9`, that
+  replica's additions 2 to 9 count as removed, even those that it hasn't made yet. They're then lost
+  with no warning on every replica that catches up, including the one that made them. Other damage
+  can change or lose an item. Restoring under a new identity doesn't help, so throw a damaged save
+  away. Start from an older one, or from nothing, under a new identity, and catch up.
 - **Delivery.** Get every delta to every replica in the end. If some may have been lost, catch up
   or send a snapshot. Peers are trusted: a forged delta can remove anything.
 
@@ -261,8 +267,8 @@ If a number is of a wider type, such as u64, convert it with `Int.of`, which can
 These rules are proved for keys and elements of Text. For other types they're only tested.
 
 A rule marked † holds only if every replica keeps to "What you bring". If an identity is shared or
-is kept with a save that's out of date, or if types differ, additions can be lost and replicas can
-differ with no warning.
+is kept with a save that's out of date, if types differ, or if a save or a message is damaged,
+additions can be lost and replicas can differ with no warning.
 The proofs assume that a save which keeps its identity knows of every addition that its replica made.
 
 Of a whole group, of any size, whose replicas edit, deliver, merge, send snapshots, answer summaries,
@@ -337,7 +343,8 @@ call. They're proved with the laws, as `stet prove proved.stet` shows.
 JSON and bytes are refused if a counter is below 1, or a run ends before it starts. `Delta.from_plain`,
 `merge` and `apply` refuse one tag on two items, but only while both are live. `go_back_to` refuses
 a snapshot which shows that the replica is out of date. Nothing else checks that a save is up to date.
-Nothing checks that an identity is new, that a delta is for this set or map, or that a peer is honest.
+Nothing checks that an identity is new, that a save or a message is intact, that a delta is for this
+set or map, or that a peer is honest.
 
 ## What's only tested
 - The laws for keys and elements of other types, such as a record. Three replicas are compared with

@@ -52,3 +52,17 @@ test "a snapshot makes up for lost deltas, and keeps the receiver's own edits" {
   bo.apply(ann.snapshot())
   expect bo.elements(["shop"]) == ["eggs", "tea"]
 }
+
+// README.md gives this as a limit, since the damaged save is also one that Ann could truly have.
+test "a damaged save can't be told from a true one, and loses a peer's later additions" {
+  var bo = AddWinsSet<Text>.new("bo")
+  damaged = json.encode(bo.add("milk")).replace(`"last":1`, `"last":9`)
+  var busier_bo = AddWinsSet.restore("bo", bo.snapshot())
+  for _ in 2..=9 { _ = (busier_bo.add("tea"), busier_bo.remove("tea")) }
+  expect json.encode(busier_bo.snapshot()) == damaged
+
+  var ann = AddWinsSet.restore("ann-2", json.decode_strict<Delta<Text>>(damaged))
+  ann.apply(bo.add("eggs"))
+  bo.apply(ann.answer(bo.summary()))
+  expect ann.elements() == ["milk"] and bo.elements() == ["milk"]
+}
