@@ -2,7 +2,7 @@
 # Checks that a program which imports the package can prove claims of its own about every call. That
 # proves the package's claims over again, at the program's types, so proving the package alone
 # doesn't show it. Two arguments choose other types of key and element.
-# Run it from the project's top. It takes over a minute.
+# Run it from the project's top. It takes over a minute, so test/importer.sh is the quick one.
 set -e
 
 key=${1:-Text}
@@ -18,7 +18,9 @@ stet new "$work/app" tool empty > /dev/null
 cd "$work/app"
 stet add "$package" you/replicated > /dev/null
 cat > src/main.stet <<END
-import you/replicated { AddWinsSet, Delta, MapDelta, NestedMap, Standing, Summary }
+import you/replicated {
+  AddWinsSet, Addition, Delta, MapDelta, NestedMap, OutOfDate, Run, Standing, Summary, Tag,
+}
 
 pub data Product { name: Text, grams: Int }
 Product is Ordered
@@ -105,6 +107,21 @@ pub fn undo_map(
   save = map.snapshot()
   map.apply(mistake)
   _ = map.go_back_to(save)
+}
+
+pub fn undo_addition(edit set: AddWinsSet<Element>, element: Element) {
+  claim never fails OutOfDate
+
+  save = set.snapshot()
+  _ = set.add(element)
+  _ = set.go_back_to(save)
+}
+
+pub fn is_good_row(tag: Tag, element: Element) -> Bool {
+  claim never panics
+  claim result == (tag.counter >= 1)
+
+  Addition.of(tag, element) is not none and Run.of(tag.replica, 1, tag.counter) is not none
 }
 
 fn main() {}
