@@ -1,9 +1,10 @@
 # Notes
 
 ## Open questions about the spec
-- Going back must also take back "any replica that stood the same". Two replicas with one tag on two
-  items stand the same but hold different things, and the delta can't mend that, since it mustn't
-  mention an element that's left alone. So rule 14 leaves that case out. Is that what you want?
+- A type can list a field as `removed`, and the standard JSON and bytes readers then drop that field
+  even when they're strict. The package never sees it, so "What you bring" rules such types out, and
+  rule 16 only holds without them. Is that enough? Refusing it would mean writing each message out
+  again to compare, which would slow every read.
 
 ## Rules that must always hold
 1. Replicas that have received the same deltas hold the same contents, whatever the order, and
@@ -67,5 +68,7 @@
   of the snapshot's tags, so a snapshot is never refused for one tag on two items.
 - Those new tags follow the highest of its own that the replica has seen. A tag of its own that only
   the snapshot knows, in a gap below that, doesn't make it out of date.
+- Going back doesn't undo edits that haven't arrived, or mend two replicas with one tag on two items.
+  Two replicas that go back to different saves at once can end up with neither's contents.
 - Neither a delta nor a summary says which set or map it's for. The caller keeps those apart.
 - An identity that has ever added something is remembered for good, as one run.

@@ -92,3 +92,9 @@ Each of these was seen, and could hurt a user. The worst is first, and the numbe
     has just eggs, and both replicas hold both. Each goes back to a different save, and once they swap
     deltas, both are empty. That follows from the ticket's rule that an element in both is left alone,
     and README.md says that a concurrent removal still takes it.
+
+## What the owner decided
+- Gaps 1, 3 and 9 are closed, by `OutOfDate`, by `Run.of` and `Addition.of`, and by reading strictly.
+- Gap 10 is a limit, which "What you bring" now gives.
+- Gaps 2, 4 to 8 and 11 are settled as the package behaves. Going back needn't mend two replicas
+  with one tag on two items.
