@@ -218,6 +218,7 @@ fn Group.relay(edit self, delta: Delta<R.Item>) {
 
   // A relayed delta has no new tag, so every replica still knows all of its own.
   prove every member in @members { is_in_step(member.name(), member.state(), @sent + [delta]) } by {
+    // It's the same reason as for those who didn't make an edit.
     more_was_sent(member.name(), member.state(), delta, @sent)
   }
 

@@ -36,6 +36,7 @@ proof fn Seen.runs_show_gaps(self, runs: [Run]) {
 
   // The tag before a run is always missing.
   prove every run in runs { @ends_a_gap(run.start()) == (run.first > 1) } by {
+    // Any run that held it would touch this one.
     nothing_touches(runs, run)
   }
 
@@ -91,7 +92,11 @@ pub proof fn fewest_runs_are_unique(one: [Run], other: [Run]) {
   claim one == other
 
   // Each list has all of the other's runs, and both are in order.
-  prove every run in one { other.has(run) } by { run_is_shared(one, other, run) }
+  prove every run in one { other.has(run) } by {
+    // The same lemma serves both ways round.
+    run_is_shared(one, other, run)
+  }
+
   prove every run in other { one.has(run) } by { run_is_shared(other, one, run) }
 }
 
