@@ -218,7 +218,7 @@ are as few as can be, and an identity with nothing seen is left out. What's read
 If your numbers come from outside, such as from database rows, make the plain data's parts with
 `Run.of`, `Addition.of` and `Span.of`. They take any Ints, and return none if a counter is below 1 or
 a run ends before it starts. Then refuse the whole message, since it means something else with a part
-left out. **Writing `Run { … }`, `Addition { … }` or a bare pair for a `Span` panics on such numbers.**
+left out. **`Run { … }`, `Addition { … }` and a bare pair for a `Span` panic on such numbers.**
 
 ```stet
 import you/replicated {
@@ -313,8 +313,8 @@ Of going back, to any snapshot or other delta:
 - It fails with `OutOfDate` just when the snapshot has seen a tag of the replica's own beyond its
   counter. Otherwise it fails just when more elements are missing than there are counters left.
   Either way it changes nothing.
-- It never skips a counter. Once a replica has gone back to a peer's snapshot, that peer doesn't
-  ignore its next addition. Both hold even if the replica came from a save that's out of date.
+- It never skips a counter. Once a replica has gone back to a peer's snapshot, that peer neither
+  ignores nor refuses its next addition. Both hold even for a save that's out of date.
 
 Of reading a replica:
 - `has`, `elements`, `has_key`, `keys`, `entries` and `is_empty` show exactly what's live. Each

@@ -109,9 +109,10 @@ pub fn map_going_back_harms_nobody(
   anyone.apply(map.go_back_to(save))
 }
 
-// Once a replica has gone back to a peer's snapshot, that peer never ignores its next addition.
+// Once a replica has gone back to a peer's snapshot, that peer takes in its next addition.
 // Nothing is asked of either, so the replica may come from a save that's out of date.
 pub fn set_is_heard_after_going_back(edit set: Words, edit peer: Words, element: Text) {
+  claim never fails TagReused
   claim if succeeds { peer.has(element) }
 
   _ = set.go_back_to(peer.snapshot())
@@ -124,6 +125,7 @@ pub fn map_is_heard_after_going_back(
   path: List<Text>,
   element: Text,
 ) {
+  claim never fails TagReused
   claim if succeeds { peer.has(path, element) }
 
   _ = map.go_back_to(peer.snapshot())
