@@ -1,20 +1,16 @@
+import ./tests/helpers { merged }
+
 fn tag(replica: Str, counter: Int) -> Tag { Tag { replica, counter } }
 
 fn first_addition(replica: Str, item: Str) -> Delta<Text> {
   Delta<Text>.replacing([], Addition { tag: tag(replica, 1), item })
 }
 
-fn merged(deltas: [Delta<Text>]) -> Delta<Text> {
-  var all = Delta<Text>.new()
-  for delta in deltas { all.merge(delta) }
-  all
-}
-
 test "a removal takes only its own tags, whether it comes early or late" {
   ann = first_addition("ann", "milk")
   bo = first_addition("bo", "milk")
   removal = Delta<Text>.removing([tag("ann", 1)])
-  all = merged(each([ann, bo, removal], [removal, bo, ann], [ann, removal, bo, ann, bo]))
+  all = merged<Text>(each([ann, bo, removal], [removal, bo, ann], [ann, removal, bo, ann, bo]))
   expect all.live.keys() == [tag("bo", 1)]
 }
 

@@ -1,6 +1,7 @@
 // Checks that each small call is about as quick in a large replica as in a small one. It compares
 // the best of several rounds at each size, so a slow or busy machine doesn't fail it.
 import replicated { AddWinsSet, Addition, Delta, Entry, MapDelta, NestedMap, PlainDelta, Tag }
+import /tests/helpers { removal_of }
 
 // A call that visited the whole replica would slow down by 200 times. Most slow down by under 2.
 const small_size = 1000
@@ -48,8 +49,7 @@ fn large_state<Item: Equal + Copy + Owned>(
 
 // Returns a delta that removes just one of the popular item's tags.
 fn fan_removal<Item: Equal + Copy + Owned>(n: Int) -> Delta<Item> {
-  run = replicated.Run { replica: "fan", first: n + 1, last: n + 1 }
-  Delta.from_plain(PlainDelta<Item> { added: [], seen: [run] })
+  removal_of("fan", n + 1, n + 1)
 }
 
 fn time_set(edit times: Times, size: Int) {

@@ -1,9 +1,8 @@
 import json
 import replicated { AddWinsSet, Delta, NestedMap, Summary }
+import ./helpers { merged, nothing }
 
 type Words = AddWinsSet<Text>
-
-const nothing = `{"added":[],"seen":[]}`
 
 // Returns Ann's set, and her deltas for adding milk, eggs and tea, and removing eggs.
 fn anns_list() -> (Words, List<Delta<Text>>) {
@@ -16,12 +15,6 @@ fn given(replica: Str, deltas: [Delta<Text>]) -> Words {
   var set = Words.new(replica)
   for delta in deltas { set.apply(delta) }
   set
-}
-
-fn merged(deltas: [Delta<Text>]) -> Delta<Text> {
-  var all = Delta<Text>.new()
-  for delta in deltas { all.merge(delta) }
-  all
 }
 
 test "a replica or a relay that has every delta lacks nothing" {

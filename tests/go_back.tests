@@ -1,12 +1,10 @@
 import json
-import replicated {
-  AddWinsSet, CounterExhausted, Delta, Entry, NestedMap, OutOfDate, PlainDelta, Run, Tag,
-}
+import replicated { AddWinsSet, CounterExhausted, Delta, Entry, NestedMap, OutOfDate, Run, Tag }
+import ./helpers { nothing, removal_of }
 
 type Words = AddWinsSet<Text>
 type Groups = NestedMap<Text, Int>
 
-const nothing = `{"added":[],"seen":[]}`
 const just_milk = `{"added":[{"tag":{"replica":"ann","counter":1},"item":"milk"}],"seen":[{"replica":"ann","first":1,"last":1}]}`
 
 // Returns Ann and Bo, who both hold her milk and eggs, and her snapshot.
@@ -15,11 +13,6 @@ fn saved_list() -> (Words, Words, Delta<Text>) {
   for name in ["milk", "eggs"] { bo.apply(ann.add(name)) }
   save = ann.snapshot()
   (ann, bo, save)
-}
-
-// Returns a delta that has seen these counters of Ann's, and has nothing live.
-fn anns_removal(first: Int, last: Int) -> Delta<Text> {
-  Delta.from_plain(PlainDelta<Text> { added: [], seen: [Run { replica: "ann", first, last }] })
 }
 
 test "going back removes what was added since" {
@@ -173,7 +166,7 @@ test "a tag of the replica's own that's in a gap below its counter doesn't make 
   var first = Words.new("ann")
   var ann = Words.restore("ann", first.add("milk"))
   _ = first.add("tea")
-  ann.apply(anns_removal(3, 3))
+  ann.apply(removal_of("ann", 3, 3))
   expect json.encode(ann.go_back_to(first.snapshot()))
     == `{"added":[{"tag":{"replica":"ann","counter":4},"item":"tea"}],`
       + `"seen":[{"replica":"ann","first":4,"last":4}]}`
@@ -181,7 +174,7 @@ test "a tag of the replica's own that's in a gap below its counter doesn't make 
 
 test "being out of date wins over running out of counters" {
   var snapshot = json.decode_strict<Delta<Text>>(just_milk), ann = Words.new("ann")
-  snapshot.merge(anns_removal(2, Int.max_value()))
+  snapshot.merge(removal_of("ann", 2, Int.max_value()))
   expect ann.go_back_to(snapshot) fails OutOfDate {}
   expect json.encode(ann.snapshot()) == nothing
   expect ann.add("tea").to_plain().added[0].tag == Tag { replica: "ann", counter: 1 }
@@ -189,16 +182,16 @@ test "being out of date wins over running out of counters" {
   // Now she also has just one counter left, for two missing elements.
   var bo = Words.new("bo")
   snapshot.merge(bo.add("eggs"))
-  ann.apply(anns_removal(2, Int.max_value() - 1))
+  ann.apply(removal_of("ann", 2, Int.max_value() - 1))
   expect ann.go_back_to(snapshot) fails OutOfDate {}
 }
 
 test "going back needs a counter for each missing element, or it changes nothing" {
   var (ann, _, save) = saved_list()
   _ = ann.add("tea")
-  ann.apply(anns_removal(1, 2))
+  ann.apply(removal_of("ann", 1, 2))
   spare = each(0, 1, 2)
-  ann.apply(anns_removal(4, Int.max_value() - spare))
+  ann.apply(removal_of("ann", 4, Int.max_value() - spare))
   before = ann.snapshot()
   if spare == 2 {
     _ = ann.go_back_to(save)
@@ -209,7 +202,7 @@ test "going back needs a counter for each missing element, or it changes nothing
   }
 
   // Removing takes no counter.
-  _ = ann.go_back_to(anns_removal(1, Int.max_value() - spare))
+  _ = ann.go_back_to(removal_of("ann", 1, Int.max_value() - spare))
   expect ann.is_empty()
 }
 
@@ -248,8 +241,7 @@ test "a map that can't go back is left as it was" {
   var east = Groups.new("east")
   save = east.add(["admins"], 7)
   _ = east.put([], 9)
-  spent = Run { replica: "east", first: 3, last: Int.max_value() }
-  east.apply(Delta.from_plain(PlainDelta<Entry<Text, Int>> { added: [], seen: [spent] }))
+  east.apply(removal_of("east", 3, Int.max_value()))
   before = east.snapshot()
 
   expect east.go_back_to(save) fails CounterExhausted {}

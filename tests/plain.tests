@@ -1,6 +1,7 @@
 import bytes
 import json
-import replicated { AddWinsSet, Delta, Entry, MapDelta, NestedMap, PlainDelta, Run }
+import replicated { AddWinsSet, Delta, Entry, MapDelta, NestedMap, PlainDelta }
+import ./helpers { removal_of }
 
 // README.md asks for the strict reader, but programs that use the other one still work.
 fn read(text: Str) -> Delta<Text> {
@@ -97,8 +98,7 @@ test "any two plain deltas apply in either order, or are refused in both" (
 test "a map's counter doesn't wrap around, and it can still remove" {
   var ann = NestedMap<Text, Text>.new("ann")
   _ = ann.add(["shop"], "milk")
-  last = Run { replica: "ann", first: 2, last: Int.max_value() }
-  ann.apply(Delta.from_plain(PlainDelta<Entry<Text, Text>> { added: [], seen: [last] }))
+  ann.apply(removal_of("ann", 2, Int.max_value()))
   expect ann.add(["shop"], "tea") fails replicated.CounterExhausted {}
   expect ann.put(["shop"], "tea") fails replicated.CounterExhausted {}
   expect ann.elements(["shop"]) == ["milk"]
