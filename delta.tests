@@ -28,6 +28,8 @@ test "a counter doesn't wrap around" {
 test "failures say what went wrong" {
   expect "{TagReused { tag: tag("bo", 4) }}" == "replica bo used counter 4 for two items"
   expect "{CounterExhausted {}}" == "the replica's counter can't go any higher"
+  expect "{OutOfDate {}}"
+    == "the replica is out of date, since the snapshot has seen its later tags"
 }
 
 test "a tag on two items is refused, and nothing of that delta is merged" {

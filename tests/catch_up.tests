@@ -47,6 +47,19 @@ test "an answer makes up for a lost removal" {
   expect bo.elements() == ["milk", "tea"]
 }
 
+test "a lost delta can leave a removed element showing with no gap, until an answer comes" {
+  var ann = Words.new("ann")
+  (first, _, removal) = (ann.add("milk"), ann.add("milk"), ann.remove("milk"))
+  var bo = given("bo", [first, removal])
+  expect bo.elements() == ["milk"] and bo.bookkeeping().gaps == 0
+  expect bo.standing(ann.summary()) == :behind
+
+  answer = ann.answer(bo.summary())
+  expect json.encode(answer) == `{"added":[],"seen":[{"replica":"ann","first":1,"last":1}]}`
+  bo.apply(answer)
+  expect bo.is_empty() and bo.standing(ann.summary()) == :same
+}
+
 test "an answer closes a gap, and can go to a replica that didn't ask" {
   (ann, deltas) = anns_list()
   var cy = given("cy", [deltas[2]])

@@ -96,6 +96,31 @@ test "an addition survives a concurrent going back, though the snapshot knows it
   expect ann.elements() == ["milk", "tea"] and bo.elements() == ["milk", "tea"]
 }
 
+test "two sets that go back to different saves at once can end up with neither" {
+  var ann = Words.new("ann"), bo = Words.new("bo")
+  (milk, eggs) = (ann.add("milk"), bo.add("eggs"))
+  ann.apply(eggs)
+  bo.apply(milk)
+
+  (to_bo, to_ann) = (ann.go_back_to(milk), bo.go_back_to(eggs))
+  expect json.encode(to_bo) == `{"added":[],"seen":[{"replica":"bo","first":1,"last":1}]}`
+  expect json.encode(to_ann) == `{"added":[],"seen":[{"replica":"ann","first":1,"last":1}]}`
+  ann.apply(to_ann)
+  bo.apply(to_bo)
+  expect ann.is_empty() and bo.is_empty() and ann.standing(bo.summary()) == :same
+}
+
+test "going back doesn't undo edits that haven't arrived" {
+  var ann = Words.new("ann"), bo = Words.new("bo")
+  bo.apply(ann.add("eggs"))
+  save = bo.snapshot()
+  offline = [ann.remove("eggs"), ann.add("candy")]
+
+  expect json.encode(bo.go_back_to(save)) == nothing
+  for delta in offline { bo.apply(delta) }
+  expect ann.elements() == ["candy"] and bo.elements() == ["candy"]
+}
+
 test "a snapshot that has one of this set's tags on another item still serves" {
   var (ann, bo, _) = saved_list()
   var twin = Words.new("ann")

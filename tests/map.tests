@@ -1,4 +1,4 @@
-import replicated { Entry, NestedMap }
+import replicated { Entry, NestedMap, TagReused }
 
 type Lists = NestedMap<Text, Text>
 
@@ -53,6 +53,18 @@ test "concurrent puts are all kept, until a later one replaces them" {
 
   ann.apply(bo.put(["day"], "Sunday"))
   expect ann.elements(["day"]) == ["Sunday"]
+}
+
+test "a snapshot from a map with the same identity is refused, and nothing of it is taken in" {
+  var east = NestedMap<Text, Int>.new("east"), twin = NestedMap<Text, Int>.new("east")
+  var west = NestedMap<Text, Int>.new("west")
+  _ = (east.add(["admins"], 7), twin.add(["guests"], 7))
+  twin.apply(west.add(["staff"], 9))
+
+  var refusal = ""
+  east.apply(twin.snapshot()) catch TagReused(reused) { refusal = "{reused}" }
+  expect refusal == "replica east used counter 1 for two items"
+  expect east.keys([]) == ["admins"] and east.bookkeeping().replicas == 1
 }
 
 test "a path can be very long" {

@@ -1,4 +1,5 @@
 import bytes
+import codec
 import json
 import replicated { AddWinsSet, Delta, Entry, MapDelta, NestedMap, PlainDelta }
 import ./helpers { removal_of }
@@ -33,6 +34,17 @@ test "a map's delta has this JSON, and reads back from it and from bytes" {
   expect bytes.try_decode<MapDelta<Text, Int>>(bytes.encode(delta))?.to_plain() == delta.to_plain()
 }
 
+test "a map's delta has these bytes" {
+  message = codec.from_hex(
+    "82c35d2f96a102deac64bc82ba74b1c90c614465676773828f42e8900143616e6ea103c090e890f8bb0143616e6e01"
+  ) else panic("it's hex")
+
+  var ann = NestedMap<Text, Int>.new("ann"), bo = NestedMap<Text, Int>.new("bo")
+  expect bytes.encode(ann.add(["eggs"], 12)) == message
+  bo.apply(bytes.try_decode<MapDelta<Text, Int>>(message) else panic("it was refused"))
+  expect bo.entries([]) == [Entry { path: ["eggs"], element: 12 }]
+}
+
 test "untidy plain data is accepted, and tidied" {
   tea = `{"tag":{"replica":"a","counter":6},"item":"tea"}`
   runs = `{"replica":"a","first":3,"last":5},{"replica":"a","first":1,"last":4}`
@@ -52,6 +64,15 @@ test "plain data that has no meaning is refused" {
   )
 
   expect read(text) fails json.Error { .. }
+}
+
+test "the strict reader refuses an unknown field outside the items, and a counter of 3.0" {
+  text = each(
+    `{"added":[],"seen":[],"note":1}`,
+    `{"added":[],"seen":[{"replica":"a","first":1,"last":3.0}]}`,
+  )
+
+  expect json.decode_strict<Delta<Text>>(text) fails json.Error { .. }
 }
 
 test "a run of every counter is applied without counting through it" {

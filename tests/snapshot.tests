@@ -1,5 +1,23 @@
+import bytes
+import codec
 import json
-import replicated { AddWinsSet, Delta, NestedMap }
+import replicated { AddWinsSet, Delta, NestedMap, Summary }
+
+test "a set's snapshot and summary have these bytes, and such a save still opens" {
+  save = codec.from_hex(
+    "82c35d2f96a102deac64bc4465676773828f42e8900243616e6ea103c090e890f8bb0143616e6e02"
+  ) else panic("it's hex")
+  message = codec.from_hex("81844ea1035f10e8902f966162020243616e6e61620102") else panic("it's hex")
+
+  var ann = AddWinsSet<Text>.new("ann")
+  _ = (ann.add("milk"), ann.add("eggs"), ann.remove("milk"))
+  expect bytes.encode(ann.snapshot()) == save and bytes.encode(ann.summary()) == message
+
+  snapshot = bytes.try_decode<Delta<Text>>(save) else panic("the save was refused")
+  summary = bytes.try_decode<Summary>(message) else panic("the summary was refused")
+  restored = AddWinsSet.restore("ann", snapshot)
+  expect restored.elements() == ["eggs"] and restored.standing(summary) == :same
+}
 
 test "a restored replica doesn't reuse the tag of something that it had removed" {
   var ann = AddWinsSet<Text>.new("ann"), bo = AddWinsSet<Text>.new("bo")

@@ -24,6 +24,10 @@ test "an untidy summary is accepted, and tidied" {
   expect json.encode(summary) == `{"replicas":[{"replica":"b","seen":[[1,5]],"live":[[3,4]]}]}`
 }
 
+test "a summary's unknown field is accepted, and left out" {
+  expect json.encode(read(`{"replicas":[],"note":1}`)) == `{"replicas":[]}`
+}
+
 test "a bad run is refused in either list" {
   run = each("[0,1]", "[2,1]", "[1]", "[]", "[1,2,3]", "[-1,1]", "[1,9223372036854775808]", "1")
   text = each(
