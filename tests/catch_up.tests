@@ -118,7 +118,7 @@ test "maps that each lost a delta agree after a swap" {
 
 test "runs of every counter are compared without counting through them" {
   all = `{"added":[],"seen":[{"replica":"z","first":1,"last":9223372036854775807}]}`
-  ann = given("ann", [json.decode<Delta<Text>>(all)])
+  ann = given("ann", [json.decode_strict<Delta<Text>>(all)])
   summary = json.decode<Summary>(
     `{"replicas":[{"replica":"z","seen":[[1,4]],"live":[[5,9223372036854775807]]}]}`
   )

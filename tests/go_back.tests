@@ -34,7 +34,7 @@ test "a replica goes back to another's save, and keeps its identity" {
   for name in ["tea", "rice"] { ann.apply(bo.add(name)) }
   bo.apply(tea)
 
-  delta = bo.go_back_to(json.decode<Delta<Text>>(json.encode(save)))
+  delta = bo.go_back_to(json.decode_strict<Delta<Text>>(json.encode(save)))
   expect json.encode(delta)
     == `{"added":[],"seen":[{"replica":"ann","first":3,"last":3},{"replica":"bo","first":1,"last":2}]}`
   ann.apply(delta)
@@ -139,10 +139,21 @@ fn outdated_save() -> (Delta<Text>, Words) {
 
 test "going back fails if the snapshot shows that the replica is out of date, and changes nothing" {
   var (save, bo) = outdated_save()
+
+  // Something may be missing too, under a tag of Bo's or a later one of her own.
   if each(false, true) { _ = bo.add("rice") }
+  if each(false, true) {
+    var true_ann = Words.restore("ann", bo.snapshot())
+    bo.apply(true_ann.add("jam"))
+  }
+
   var ann = Words.restore("ann", save)
   expect ann.go_back_to(bo.snapshot()) fails OutOfDate {}
   expect json.encode(ann.snapshot()) == just_milk and ann.elements() == ["milk"]
+
+  // She can still take in all that the snapshot knows.
+  ann.apply(bo.snapshot())
+  expect ann.elements() == bo.elements() and ann.bookkeeping().gaps == 0
 }
 
 test "a map that's out of date fails in the same way" {
@@ -157,17 +168,9 @@ test "a map that's out of date fails in the same way" {
   expect ann.snapshot().to_plain() == save.to_plain() and ann.elements(["list"]) == ["milk"]
 }
 
-test "an addition that's made after going back isn't lost" {
-  var (save, bo) = outdated_save()
-  tag = each(Tag { replica: "ann-2", counter: 1 }, Tag { replica: "ann", counter: 3 })
-  var ann = Words.restore(tag.replica, save)
-
-  // To keep her identity, she has to learn of her later tags.
-  if ann.replica == "ann" {
-    expect ann.go_back_to(bo.snapshot()) fails OutOfDate {}
-    ann.apply(bo.snapshot())
-  }
-
+// Ann goes back to Bo's snapshot, which has nothing new for her. The jam that she then adds has to
+// get this tag, and to last on both sides.
+fn expect_jam_is_kept(edit ann: Words, edit bo: Words, tag: Tag) {
   expect json.encode(ann.go_back_to(bo.snapshot())) == nothing
   jam = ann.add("jam")
   expect jam.to_plain().added[0].tag == tag
@@ -176,15 +179,18 @@ test "an addition that's made after going back isn't lost" {
   expect ann.elements() == ["jam", "milk"] and bo.elements() == ["jam", "milk"]
 }
 
-test "going back doesn't count on from a tag of the replica's own that only the snapshot knows" {
-  var (ann, bo, save) = saved_list()
-  for delta in [ann.add("tea"), ann.remove("tea"), ann.add("jam")] { bo.apply(delta) }
+test "a save that's out of date goes back under a new identity, and loses no later addition" {
+  var (save, bo) = outdated_save()
+  var ann = Words.restore("ann-2", save)
+  expect_jam_is_kept(edit ann, edit bo, Tag { replica: "ann-2", counter: 1 })
+}
 
-  ann = Words.restore("ann", save)
+test "a replica that has learned of its later tags goes back, and loses no later addition" {
+  var (save, bo) = outdated_save()
+  var ann = Words.restore("ann", save)
   expect ann.go_back_to(bo.snapshot()) fails OutOfDate {}
   ann.apply(bo.snapshot())
-  expect ann.elements() == ["eggs", "jam", "milk"] and bo.elements() == ann.elements()
-  expect ann.bookkeeping().gaps == 0
+  expect_jam_is_kept(edit ann, edit bo, Tag { replica: "ann", counter: 3 })
 }
 
 test "a tag of the replica's own that's in a gap below its counter doesn't make it out of date" {
