@@ -2,9 +2,8 @@
 
 import json { Json }
 import random
-import replicated {
-  AddWinsSet, Bookkeeping, Delta, Entry, MapDelta, NestedMap, OutOfDate, Standing,
-}
+import replicated { AddWinsSet, Delta, Entry, MapDelta, NestedMap, OutOfDate }
+import ./history { History, is_under }
 
 type Who = Int where 0 <= it <= 2
 type Keys = List<u8> where it.size <= 3
@@ -56,91 +55,6 @@ fn names_from(replicas: [Text], keys: [Text], elements: [Product]) -> Names<Text
   }
 }
 
-// An addition is named by its replica, and by one more than that replica's counter.
-type Id = (Int, Int)
-
-// All that a replica, or a message, has heard of. It only grows.
-data History { added: Map<Id, Entry<Int, Int>> = Map(), tombstones: Set<Id> = Set() }
-
-fn History.learn(edit self, other: History) {
-  for id, entry in other.added { @added[id] = entry }
-  @tombstones.add_all(other.tombstones)
-}
-
-fn History.live(self) -> Map<Id, Entry<Int, Int>> {
-  @added.filter((id, _) => not @tombstones.has(id))
-}
-
-fn History.contents(self) -> List<Entry<Int, Int>> {
-  var entries = @live().values().sorted_by(entry => (entry.path, entry.element))
-  entries.dedup()
-  entries
-}
-
-// Returns the highest of a replica's additions that has been heard of, or 0.
-fn History.counter(self, who: Int) -> Int {
-  (@added.keys() + @tombstones.keys()).filter(id => id.0 == who).map(id => id.1).max() else 0
-}
-
-// Makes an edit, and returns its message.
-fn History.change(
-  edit self,
-  who: Int,
-  removes: fn(Entry<Int, Int>) -> Bool,
-  adds: Entry<Int, Int>?,
-) -> History {
-  var message = History {}
-  for id, entry in @live() {
-    if removes(entry) { _ = message.tombstones.add(id) }
-  }
-
-  if adds is some(entry) { message.added[(who, @counter(who) + 1)] = entry }
-
-  @learn(message)
-  message
-}
-
-// Goes back to a save as a user would by hand, one edit at a time, and returns them as one message.
-// What's missing is added in the order of the save's tags, which go by the replicas' names.
-fn History.go_back_to(edit self, save: History, who: Int, replicas: [Text]) -> History {
-  wanted = save.contents()
-  var message = @change(who, entry => not wanted.has(entry), none)
-  for saved in save.live().entry_list().sorted_by(saved => (replicas[saved.key.0], saved.key.1)) {
-    if not @live().values().has(saved.value) {
-      message.learn(@change(who, _ => false, saved.value))
-    }
-  }
-
-  expect @contents() == wanted
-  message
-}
-
-fn History.bookkeeping(self) -> Bookkeeping {
-  known = Set.of(@added.keys()).union(@tombstones)
-  Bookkeeping {
-    live_tags: @live().size,
-    replicas: Set.of(known.map(id => id.0)).size,
-    gaps: known.count(id => id.1 > 1 and not known.has((id.0, id.1 - 1))),
-  }
-}
-
-// Returns what an asker lacks.
-fn History.answer(self, asker: History) -> History {
-  History {
-    added: @live().filter((id, _) => not asker.added.has(id) and not asker.tombstones.has(id)),
-    tombstones: @tombstones.difference(asker.tombstones),
-  }
-}
-
-fn History.standing(self, other: History) -> Standing {
-  lacks_nothing = other.answer(self) == History {}
-  if @answer(other) == (History {}) {
-    return if lacks_nothing { :same } else { :behind }
-  }
-
-  if lacks_nothing { :ahead } else { :apart }
-}
-
 // Checks that a delta has just the additions and the removals of a message.
 fn expect_same_tags<Item: Equal + Copy + Owned>(
   replicas: [Text],
@@ -156,10 +70,6 @@ fn expect_same_tags<Item: Equal + Copy + Owned>(
   live = Set.of(plain.added.map(addition => (addition.tag.replica, addition.tag.counter)))
   expect live == Set.of(message.live().map((id, _) => (replicas[id.0], id.1)))
   expect seen.difference(live) == Set.of(message.tombstones.map(id => (replicas[id.0], id.1)))
-}
-
-fn is_under(entry: Entry<Int, Int>, path: [Int]) -> Bool {
-  entry.path.size >= path.size and entry.path[..path.size] == path
 }
 
 // A u8 picks one of the messages so far. It stays on the network, and so may be delivered again.
