@@ -29,8 +29,23 @@ pub fn History.counter(self, who: Int) -> Int {
   (@added.keys() + @tombstones.keys()).filter(id => id.0 == who).map(id => id.1).max() else 0
 }
 
+pub type Edit =
+  | add(Entry<Int, Int>)
+  | put(Entry<Int, Int>)
+  | remove(Entry<Int, Int>)
+  | remove_key(List<Int>)
+
 // Makes an edit, and returns its message.
-pub fn History.change(
+pub fn History.make(edit self, who: Int, change: Edit) -> History {
+  match change {
+    :add(entry) => @change(who, e => e == entry, entry)
+    :put(entry) => @change(who, e => is_under(e, entry.path), entry)
+    :remove(entry) => @change(who, e => e == entry, none)
+    :remove_key(path) => @change(who, e => is_under(e, path), none)
+  }
+}
+
+fn History.change(
   edit self,
   who: Int,
   removes: fn(Entry<Int, Int>) -> Bool,

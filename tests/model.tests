@@ -2,58 +2,13 @@
 
 import json { Json }
 import random
-import replicated { AddWinsSet, Delta, Entry, MapDelta, NestedMap, OutOfDate }
-import ./history { History, is_under }
+import replicated { AddWinsSet, Delta, Entry, NestedMap, OutOfDate, Summary }
+import ./history { Edit, History }
+import ./names { Names, Product, awkward, bits, names_from }
+import ./replica { MapReplica, Replica, SetReplica }
 
 type Who = Int where 0 <= it <= 2
 type Keys = List<u8> where it.size <= 3
-
-// The model knows each replica, key and element by its position in these lists, the last two of
-// which ascend. Edits only use the first `spread` of each, so that they often meet.
-data Names<K, Element> { replicas: List<Text>, keys: List<K>, elements: List<Element>, spread: Int }
-
-fn Names.path<K: Copy + Owned, Element>(self, path: [Int]) -> List<K> {
-  path.map(key => @keys[key])
-}
-
-fn Names.model_entry(self, keys: Keys, element: u8) -> Entry<Int, Int> {
-  Entry { path: keys.map(key => Int(key) % @spread), element: Int(element) % @spread }
-}
-
-fn bits() -> Names<Int, Int> {
-  Names { replicas: ["r0", "r1", "r2"], keys: [0, 1, 2], elements: [0, 1, 2], spread: 2 }
-}
-
-// Nothing is proved for a user's own record, so the tests use one.
-data Product is Json { name: Text, grams: Int }
-Product is Ordered
-
-// These are empty, or prefixes of each other, or at the ends of their ranges.
-fn awkward() -> Names<Text, Product> {
-  Names {
-    replicas: ["a", "", "a\u{0}"],
-    keys: ["", "a", "a/", "ab", "é", "\u{10FFFF}"],
-    elements: [
-      Product { name: "", grams: Int.min_value() },
-      Product { name: "", grams: -1 },
-      Product { name: "", grams: Int.max_value() },
-      Product { name: "Z", grams: 10 },
-      Product { name: "a", grams: 9 },
-      Product { name: "a", grams: 10 },
-    ],
-    spread: 5,
-  }
-}
-
-// Makes up for any repeats or shortage in generated values with awkward ones.
-fn names_from(replicas: [Text], keys: [Text], elements: [Product]) -> Names<Text, Product> {
-  Names {
-    replicas: Set.of(replicas + awkward().replicas).keys().first_items(3),
-    keys: Set.of(keys + awkward().keys).keys().first_items(4).sorted(),
-    elements: Set.of(elements + awkward().elements).keys().first_items(4).sorted(),
-    spread: 3,
-  }
-}
 
 // Checks that a delta has just the additions and the removals of a message.
 fn expect_same_tags<Item: Equal + Copy + Owned>(
@@ -91,217 +46,173 @@ type Step =
 
 fn pick(choice: u8, count: Int) -> Int { count - 1 - Int(choice) % count }
 
+// Three sets or three maps, each beside its model. Each message and summary has its model too.
+type World<R: Replica> {
+  identities: List<Text>,
+  spread: Int,
+  replicas: List<R>,
+  models: List<History>,
+  network: List<(Delta<R.Item>, History)>,
+  summaries: List<(Summary, History)>,
+}
+
+fn check<R: Replica, K, Element>(
+  take replicas: List<R>,
+  names: Names<K, Element>,
+  steps: [(Who, Step)],
+  seed: u64,
+) {
+  empty = replicas[0].summary()
+  var world = World {
+    identities: names.replicas,
+    spread: names.spread,
+    replicas,
+    models: List.filled(3, History {}),
+    network: [(Delta<R.Item>.new(), History {})],
+    summaries: [(empty, History {})],
+  }
+
+  for (who, step) in steps {
+    world.perform(who, step)
+    world.replicas[who].expect_agrees(world.models[who])
+  }
+
+  world.settle(seed)
+}
+
+fn World.perform(edit self, who: Who, step: Step) {
+  match step {
+    :add(keys, element) => @make(who, :add(@entry(keys, element)))
+    :put(keys, element) => @make(who, :put(@entry(keys, element)))
+    :remove(keys, element) => @make(who, :remove(@entry(keys, element)))
+    :remove_key(keys) => @make(who, :remove_key(@entry(keys, 0).path))
+    :go_back(choice) => @go_back(who, choice)
+    :restore_and_go_back(first, second) => @restore_and_go_back(who, first, second)
+    :receive(choice) => @receive(who, choice)
+    :merge(first, second) => @merge(first, second)
+    :send_snapshot => @network.push((@replicas[who].snapshot(), @models[who]))
+    :ask => @summaries.push((@replicas[who].summary(), @models[who]))
+    :answer(choice) => @answer(who, choice)
+    :restart => @replicas[who] = @replicas[who].restored_from(@replicas[who].snapshot())
+  }
+}
+
+fn World.entry(self, keys: Keys, element: u8) -> Entry<Int, Int> {
+  Entry { path: keys.map(key => Int(key) % @spread), element: Int(element) % @spread }
+}
+
+fn World.message(self, choice: u8) -> (Delta<R.Item>, History) {
+  @network[pick(choice, @network.size)]
+}
+
+fn World.make(edit self, who: Who, change: Edit) {
+  delta = @replicas[who].make(change)
+  message = @models[who].make(who, change)
+  @network.push((delta, message))
+}
+
+fn World.go_back(edit self, who: Who, choice: u8) {
+  (save, history) = @message(choice)
+  delta = @replicas[who].go_back_to(save)
+  message = @models[who].go_back_to(history, who, @identities)
+  expect_same_tags(@identities, delta, message)
+  @network.push((delta, message))
+}
+
+fn World.restore_and_go_back(self, who: Who, first: u8, second: u8) {
+  (save, saved) = @message(first)
+  (snapshot, history) = @message(second)
+  var spare = @replicas[who].restored_from(save), spare_model = copy saved
+  if history.counter(who) > saved.counter(who) {
+    expect spare.go_back_to(snapshot) fails OutOfDate {}
+  } else {
+    message = spare_model.go_back_to(history, who, @identities)
+    expect_same_tags(@identities, spare.go_back_to(snapshot), message)
+  }
+
+  expect_same_tags(@identities, spare.snapshot(), spare_model)
+}
+
+fn World.receive(edit self, who: Who, choice: u8) {
+  (delta, history) = @message(choice)
+  @replicas[who].apply(json.decode_strict<Delta<R.Item>>(json.encode(delta)))
+  @models[who].learn(history)
+}
+
+fn World.merge(edit self, first: u8, second: u8) {
+  var both = @message(first)
+  (delta, history) = @message(second)
+  both.0.merge(delta)
+  both.1.learn(history)
+  @network.push(both)
+}
+
+fn World.answer(edit self, who: Who, choice: u8) {
+  (summary, asker) = @summaries[pick(choice, @summaries.size)]
+  expect @replicas[who].standing(summary) == @models[who].standing(asker)
+  delta = @replicas[who].answer(summary)
+  message = @models[who].answer(asker)
+  expect_same_tags(@identities, delta, message)
+  @network.push((delta, message))
+}
+
+// In the end each replica gets every message, in an order of its own.
+fn World.settle(edit self, seed: u64) {
+  var everything = History {}, rng = random.new(seed)
+  for (_, history) in @network { everything.learn(history) }
+  expect everything.bookkeeping().gaps == 0
+  for edit replica in @replicas {
+    rng.shuffle(edit @network)
+    for (delta, _) in @network { replica.apply(delta) }
+    replica.expect_agrees(everything)
+  }
+
+  first = @replicas[0].snapshot().to_plain()
+  expect @replicas.all(replica => replica.snapshot().to_plain() == first)
+}
+
 fn check_map<K: Key + Ordered + Copy + Owned + Json, Element: Key + Ordered + Copy + Owned + Json>(
   names: Names<K, Element>,
   steps: [(Who, Step)],
   seed: u64,
 ) {
-  var maps = List.filled_by(3, who => NestedMap<K, Element>.new(names.replicas[who]))
-  var models = List.filled(3, History {})
-  var network = [(MapDelta<K, Element>.new(), History {})].list()
-  var summaries = [(maps[0].summary(), History {})].list()
-  for (who, step) in steps {
-    edit map = maps[who]
-    edit model = models[who]
-    match step {
-      :add(keys, element) => {
-        entry = names.model_entry(keys, element)
-        delta = map.add(names.path(entry.path), names.elements[entry.element])
-        network.push((delta, model.change(who, e => e == entry, entry)))
-      }
-      :put(keys, element) => {
-        entry = names.model_entry(keys, element)
-        delta = map.put(names.path(entry.path), names.elements[entry.element])
-        network.push((delta, model.change(who, e => is_under(e, entry.path), entry)))
-      }
-      :remove(keys, element) => {
-        entry = names.model_entry(keys, element)
-        delta = map.remove(names.path(entry.path), names.elements[entry.element])
-        network.push((delta, model.change(who, e => e == entry, none)))
-      }
-      :remove_key(keys) => {
-        path = names.model_entry(keys, 0).path
-        network.push(
-          (map.remove_key(names.path(path)), model.change(who, e => is_under(e, path), none))
-        )
-      }
-      :go_back(choice) => {
-        (save, history) = network[pick(choice, network.size)]
-        delta = map.go_back_to(save)
-        message = model.go_back_to(history, who, names.replicas)
-        expect_same_tags(names.replicas, delta, message)
-        network.push((delta, message))
-      }
-      :restore_and_go_back(first, second) => {
-        (save, saved) = network[pick(first, network.size)]
-        (snapshot, history) = network[pick(second, network.size)]
-        var spare = NestedMap.restore(names.replicas[who], save), spare_model = copy saved
-        if history.counter(who) > saved.counter(who) {
-          expect spare.go_back_to(snapshot) fails OutOfDate {}
-        } else {
-          message = spare_model.go_back_to(history, who, names.replicas)
-          expect_same_tags(names.replicas, spare.go_back_to(snapshot), message)
-        }
-
-        expect_same_tags(names.replicas, spare.snapshot(), spare_model)
-      }
-      :receive(choice) => {
-        (delta, history) = network[pick(choice, network.size)]
-        map.apply(json.decode_strict<MapDelta<K, Element>>(json.encode(delta)))
-        model.learn(history)
-      }
-      :merge(first, second) => {
-        var both = network[pick(first, network.size)]
-        (delta, history) = network[pick(second, network.size)]
-        both.0.merge(delta)
-        both.1.learn(history)
-        network.push(both)
-      }
-      :send_snapshot => network.push((map.snapshot(), model))
-      :ask => summaries.push((map.summary(), model))
-      :answer(choice) => {
-        (summary, asker) = summaries[pick(choice, summaries.size)]
-        expect map.standing(summary) == model.standing(asker)
-        expect_same_tags(names.replicas, map.answer(summary), model.answer(asker))
-        network.push((map.answer(summary), model.answer(asker)))
-      }
-      :restart => map = NestedMap.restore(names.replicas[who], map.snapshot())
-    }
-
-    expect_map_agrees(names, map, model)
-  }
-
-  // In the end each replica gets every message, in an order of its own.
-  var everything = History {}, rng = random.new(seed)
-  for (_, history) in network { everything.learn(history) }
-  for edit map in maps {
-    rng.shuffle(edit network)
-    for (delta, _) in network { map.apply(delta) }
-    expect_map_agrees(names, map, everything)
-    expect map.bookkeeping().gaps == 0
-  }
-
-  expect maps.all(map => map.snapshot().to_plain() == maps[0].snapshot().to_plain())
+  maps =
+    names.replicas.map(identity => MapReplica { map: NestedMap<K, Element>.new(identity), names })
+  check(maps, names, steps, seed)
 }
 
-const probes: List<List<Int>> = [[], [0], [1], [0, 0], [0, 1], [1, 0], [1, 1], [0, 1, 0], [2]]
-
-fn expect_map_agrees<K: Key + Ordered + Copy + Owned + Json, Element: Key + Ordered + Copy + Owned + Json>(
+fn check_set<K: Copy + Owned, Element: Key + Ordered + Copy + Owned + Json>(
   names: Names<K, Element>,
-  map: NestedMap<K, Element>,
-  model: History,
+  steps: [(Who, Step)],
+  seed: u64,
 ) {
-  contents = model.contents()
-  expect map.bookkeeping() == model.bookkeeping()
-  expect map.is_empty() == contents.is_empty()
-  for path in probes {
-    under = contents.filter(entry => is_under(entry, path))
-    elements = under.filter(entry => entry.path == path).map(entry => entry.element)
-    real_path = names.path(path)
-    expect map.entries(real_path)
-      == under.map(e => Entry { path: names.path(e.path), element: names.elements[e.element] })
-    expect map.has_key(real_path) == not under.is_empty()
-    expect map.elements(real_path) == elements.map(element => names.elements[element])
-    for at, element in names.elements { expect map.has(real_path, element) == elements.has(at) }
+  sets =
+    names.replicas.map(identity => SetReplica { set: AddWinsSet<Element>.new(identity), names })
+  check(sets, names, steps.map(((who, step)) => (who, for_a_set(step))), seed)
+}
 
-    var keys = List<K>()
-    for at, key in names.keys {
-      if under.any(entry => is_under(entry, path + [at])) { keys.push(key) }
-    }
-
-    expect map.keys(real_path) == keys
+// A set is the top of a map, so removing the empty path clears it. It has no `put`.
+fn for_a_set(step: Step) -> Step {
+  match step {
+    :add(_, element) | :put(_, element) => :add([], element)
+    :remove(_, element) => :remove([], element)
+    :remove_key(_) => :remove_key([])
+    else => step
   }
 }
 
-// A set is modeled as the top of a map.
-type SetStep =
-  | add(u8)
-  | remove(u8)
-  | clear
-  | go_back(u8)
-  | restore_and_go_back(u8, u8)
-  | receive(u8)
-  | send_snapshot
-  | ask
-  | answer(u8)
-  | restart
-
-fn check_set<K, Element: Key + Ordered + Copy + Owned + Json>(
-  names: Names<K, Element>,
-  steps: [(Who, SetStep)],
-) {
-  var sets = List.filled_by(3, who => AddWinsSet<Element>.new(names.replicas[who]))
-  var models = List.filled(3, History {})
-  var network = [(Delta<Element>.new(), History {})].list()
-  var summaries = [(sets[0].summary(), History {})].list()
-  for (who, step) in steps {
-    edit set = sets[who]
-    edit model = models[who]
-    match step {
-      :add(element) => {
-        entry = names.model_entry([], element)
-        delta = set.add(names.elements[entry.element])
-        network.push((delta, model.change(who, e => e == entry, entry)))
-      }
-      :remove(element) => {
-        entry = names.model_entry([], element)
-        delta = set.remove(names.elements[entry.element])
-        network.push((delta, model.change(who, e => e == entry, none)))
-      }
-      :clear => network.push((set.clear(), model.change(who, _ => true, none)))
-      :go_back(choice) => {
-        (save, history) = network[pick(choice, network.size)]
-        delta = set.go_back_to(save)
-        message = model.go_back_to(history, who, names.replicas)
-        expect_same_tags(names.replicas, delta, message)
-        network.push((delta, message))
-      }
-      :restore_and_go_back(first, second) => {
-        (save, saved) = network[pick(first, network.size)]
-        (snapshot, history) = network[pick(second, network.size)]
-        var spare = AddWinsSet.restore(names.replicas[who], save), spare_model = copy saved
-        if history.counter(who) > saved.counter(who) {
-          expect spare.go_back_to(snapshot) fails OutOfDate {}
-        } else {
-          message = spare_model.go_back_to(history, who, names.replicas)
-          expect_same_tags(names.replicas, spare.go_back_to(snapshot), message)
-        }
-
-        expect_same_tags(names.replicas, spare.snapshot(), spare_model)
-      }
-      :receive(choice) => {
-        (delta, history) = network[pick(choice, network.size)]
-        set.apply(delta)
-        model.learn(history)
-      }
-      :send_snapshot => network.push((set.snapshot(), model))
-      :ask => summaries.push((set.summary(), model))
-      :answer(choice) => {
-        (summary, asker) = summaries[pick(choice, summaries.size)]
-        expect set.standing(summary) == model.standing(asker)
-        expect_same_tags(names.replicas, set.answer(summary), model.answer(asker))
-        network.push((set.answer(summary), model.answer(asker)))
-      }
-      :restart => set = AddWinsSet.restore(names.replicas[who], set.snapshot())
-    }
-
-    elements = model.contents().map(entry => names.elements[entry.element])
-    expect set.elements() == elements
-    for element in names.elements { expect set.has(element) == elements.has(element) }
-    expect set.size() == elements.size and set.is_empty() == elements.is_empty()
-    expect set.bookkeeping() == model.bookkeeping()
-  }
+test "sets agree with the model, and converge" (steps: List<(Who, Step)>, seed: u64) {
+  check_set(bits(), steps, seed)
 }
-
-test "sets agree with the model" (steps: List<(Who, SetStep)>) { check_set(bits(), steps) }
 
 test "sets agree with the model, whatever the identities and elements" (
   replicas: List<Text>,
   elements: List<Product>,
-  steps: List<(Who, SetStep)>,
+  steps: List<(Who, Step)>,
+  seed: u64,
 ) {
-  check_set(names_from(replicas, [], elements), steps)
-  check_set(awkward(), steps)
+  check_set(names_from(replicas, [], elements), steps, seed)
+  check_set(awkward(), steps, seed)
 }
 
 test "maps agree with the model, and converge" (steps: List<(Who, Step)>, seed: u64) {
@@ -352,7 +263,7 @@ test "maps agree with the model over a long run with awkward names" {
 }
 
 // Most messages are single edits. Here a replica goes back to a whole snapshot, 20 steps after it.
-test "maps agree with the model over a long run that keeps going back" {
+test "sets and maps agree with the model over a long run that keeps going back" {
   seed = each(u64(4), 5, 6)
   var rng = random.new(seed), steps = List<(Who, Step)>()
   for stretch in long_run(seed, awkward().spread).chunks(20) {
@@ -365,5 +276,6 @@ test "maps agree with the model over a long run that keeps going back" {
     }
   }
 
+  check_set(awkward(), steps, seed)
   check_map(awkward(), steps, seed)
 }
