@@ -331,7 +331,7 @@ Of bad input, short of running out of memory or filling a table with 2^48 entrie
   bad numbers, and keep the rest as they were given. Building a part in any other way isn't covered.
 
 If your program has claims that rely on the package's, it proves those again for its own types.
-test/importer.sh is a quick check of that, for a map that adds and goes back. slow/importers.sh tries
+test/prove_add_and_go_back.sh is a quick check of that, for a map. slow/prove_every_type.sh tries
 every call on a set and a map, for six pairs of types. `stet test --scripts` doesn't run that one, so
 run it yourself after you change a claim or a proof here.
 

@@ -2,15 +2,17 @@
 # Runs each example in README.md as a program that imports the package, and checks that it prints
 # what the comments after its `Console.print` calls say.
 set -e
+. test/scratch_app.sh
 
-package=$PWD
-work=$(mktemp -d)
-trap 'rm -rf "$work"' EXIT
-
-# People copy these examples, so they have to read a delta by the call that the tests vouch for.
-readers() { grep -Eho 'json\.[a-z_]+<(Map|Plain)?Delta<' "$@" | cut -d '<' -f 1 | sort -u; }
-readers tests/older_app.tests > "$work/tested"
-for page in README.md demo/main.stet; do readers $page | diff "$work/tested" -; done
+# People copy these examples, so each page has to read a delta strictly, and never in another way.
+reads_a_delta='json\.[a-z_]+<(Map|Plain)?Delta<'
+for page in README.md demo/main.stet; do
+  readers=$(grep -Eo "$reads_a_delta" $page | cut -d '<' -f 1 | sort -u)
+  if [ "$readers" != json.decode_strict ]; then
+    echo "$page has to read deltas by json.decode_strict alone, and has: $readers" >&2
+    exit 1
+  fi
+done
 
 awk -v work="$work" '
   /^```stet$/ { file = work "/example-" ++count; next }
@@ -18,9 +20,7 @@ awk -v work="$work" '
   file { print > file }
 ' README.md
 
-stet new "$work/app" tool empty > /dev/null
-cd "$work/app"
-stet add "$package" you/replicated > /dev/null
+enter_scratch_app
 for example in "$work"/example-*; do
   cp "$example" src/main.stet
   stet run src/main.stet > "$work/printed"

@@ -10,7 +10,7 @@ Product is Ordered
 data OldProduct is Json, Bytes { name: Text }
 OldProduct is Ordered
 
-// test/readme.sh checks that README.md and the demo read a delta with this same call.
+// This is how README.md says to read a delta.
 fn read<Item: Equal + Copy + Owned + Json>(message: Str) -> Delta<Item> {
   json.decode_strict<Delta<Item>>(message)
 }

@@ -1,23 +1,14 @@
 #!/bin/sh
-# Checks that a program which imports the package can prove claims of its own about every call. That
-# proves the package's claims over again, at the program's types, so proving the package alone
-# doesn't show it. Two arguments choose other types of key and element.
-# Run it from the project's top. It takes over a minute, so test/importer.sh is the quick one.
+# Checks that a program which imports the package can prove claims of its own about every call. Two
+# arguments choose other types of key and element. Run it from the project's top. It takes over a
+# minute, so the gate has test/prove_add_and_go_back.sh instead.
 set -e
+. test/scratch_app.sh
 
 key=${1:-Text}
 element=${2:-Int}
-package=$PWD
-work=$(mktemp -d)
-trap 'rm -rf "$work"' EXIT
 
-# A proof that's left over from an earlier run would hide one that has become hard to find.
-export STET_CACHE="$work/cache"
-
-stet new "$work/app" tool empty > /dev/null
-cd "$work/app"
-stet add "$package" you/replicated > /dev/null
-cat > src/main.stet <<END
+prove_as_importer <<END
 import you/replicated {
   AddWinsSet, Addition, Delta, MapDelta, NestedMap, OutOfDate, Run, Standing, Summary, Tag,
 }
@@ -126,6 +117,3 @@ pub fn is_good_row(tag: Tag, element: Element) -> Bool {
 
 fn main() {}
 END
-
-# Without --thorough, so that this fails before an importer's release would.
-stet prove --time-limit none

@@ -1,12 +1,13 @@
 #!/bin/sh
-# Runs slow/importer.sh with each kind of key and element that README.md names. It also fails if a
-# proof needs a long search, since one that only just passes here may not in another program.
+# Runs slow/prove_every_call.sh with each kind of key and element that README.md names. It also fails
+# if a proof needs a long search, since one that only just passes here may not in another program.
 # Run it from the project's top. It takes about ten minutes.
 
 code=0
 
 try_types() {
-  if output=$(slow/importer.sh "$1" "$2" 2>&1) && ! echo "$output" | grep -q 'long search'; then
+  if output=$(slow/prove_every_call.sh "$1" "$2" 2>&1) &&
+    ! echo "$output" | grep -q 'long search'; then
     echo "keys of $1, elements of $2: passed"
   else
     printf 'keys of %s, elements of %s: FAILED\n%s\n' "$1" "$2" "$output"
