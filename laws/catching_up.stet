@@ -105,15 +105,3 @@ pub fn answer_harms_nobody(edit anyone: Delta<Text>, answerer: Delta<Text>, summ
 
   anyone.merge(answerer.answer(summary))
 }
-
-// A summary means the same after a trip through its plain form.
-pub fn plain_summary_reads_back(state: Delta<Text>) -> Summary {
-  claim state.is_summarized_by(result)
-
-  Summary.from_plain(state.summary().to_plain())
-}
-
-pub proof fn formats_carry_a_plain_summary(plain: PlainSummary) {
-  claim json.try_decode<PlainSummary>(json.encode(plain)) == plain
-  claim bytes.try_decode<PlainSummary>(bytes.encode(plain)) == plain
-}

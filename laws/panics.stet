@@ -114,35 +114,18 @@ pub fn any_numbers_are_handed_over(
   (Run.of(replica, first, last), Span.of((first, last)), Addition.of(tag, item))
 }
 
-pub type SetEdit = add(Text) | remove(Text) | clear
-
-pub fn edit_set(edit set: Words, change: SetEdit) -> Delta<Text> {
+pub fn sets_take_any_edit(edit set: Words, change: SetEdit) {
   claim never panics except [table_is_full]
   claim terminates
 
-  match change {
-    :add(element) => set.add(element)
-    :remove(element) => set.remove(element)
-    :clear => set.clear()
-  }
+  _ = edit_set(edit set, change)
 }
 
-pub type MapEdit =
-  | add(List<Text>, Text)
-  | put(List<Text>, Text)
-  | remove(List<Text>, Text)
-  | remove_key(List<Text>)
-
-pub fn edit_map(edit map: Lists, change: MapEdit) -> MapDelta<Text, Text> {
+pub fn maps_take_any_edit(edit map: Lists, change: MapEdit) {
   claim never panics except [table_is_full]
   claim terminates
 
-  match change {
-    :add(path, element) => map.add(path, element)
-    :put(path, element) => map.put(path, element)
-    :remove(path, element) => map.remove(path, element)
-    :remove_key(path) => map.remove_key(path)
-  }
+  _ = edit_map(edit map, change)
 }
 
 pub fn reads_return(set: Words, map: Lists, path: List<Text>, element: Text) {

@@ -22,6 +22,16 @@ pub trait Replica: Owned {
   apply(edit self, delta: Delta<Self.Item>) fails TagReused
 }
 
+pub type SetEdit = add(Text) | remove(Text) | clear
+
+fn edit_set(edit set: Words, change: SetEdit) -> Delta<Text> {
+  match change {
+    :add(element) => set.add(element)
+    :remove(element) => set.remove(element)
+    :clear => set.clear()
+  }
+}
+
 pub type SetReplica { set: Words }
 
 pub SetReplica is Replica {
@@ -48,6 +58,21 @@ pub SetReplica is Replica {
   }
 
   fn apply(edit self, delta: Delta<Text>) fails TagReused { @set.apply(delta) }
+}
+
+pub type MapEdit =
+  | add(List<Text>, Text)
+  | put(List<Text>, Text)
+  | remove(List<Text>, Text)
+  | remove_key(List<Text>)
+
+fn edit_map(edit map: Lists, change: MapEdit) -> MapDelta<Text, Text> {
+  match change {
+    :add(path, element) => map.add(path, element)
+    :put(path, element) => map.put(path, element)
+    :remove(path, element) => map.remove(path, element)
+    :remove_key(path) => map.remove_key(path)
+  }
 }
 
 pub type MapReplica { map: Lists }

@@ -43,15 +43,6 @@ pub fn maps_settle(edit group: Group<MapReplica>, a: Int, to_a: [Int], b: Int, t
   group.catch_up(b, to_b)
 }
 
-// Whether a state has seen all that a delta has, and removed all that it has.
-spec fn includes<Item: Equal + Copy + Owned>(state: Delta<Item>, delta: Delta<Item>) -> Bool {
-  every tag: Tag {
-    if delta.has_seen(tag) {
-      state.has_seen(tag) and (state.has_removed(tag) or not delta.has_removed(tag))
-    }
-  }
-}
-
 // Delivers the deltas at these positions, which include all of them, to one replica.
 fn Group.catch_up(edit self, who: Int, order: [Int]) fails TagReused {
   require 0 <= who < @members.size, every which in order { 0 <= which < @sent.size }
