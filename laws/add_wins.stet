@@ -4,7 +4,7 @@ part of proved
 
 // An addition survives a concurrent removal, on both replicas.
 pub fn addition_survives_removal(edit remover: Words, edit adder: Words, element: Text) {
-  proved require is_up_to_date(adder.replica, adder.snapshot(), remover.snapshot())
+  proved require knows_own_tags_in(adder.replica, adder.snapshot(), remover.snapshot())
 
   claim fails == (old adder).snapshot().is_exhausted(old adder.replica)
   claim if succeeds { remover.has(element) and adder.has(element) }
@@ -15,7 +15,7 @@ pub fn addition_survives_removal(edit remover: Words, edit adder: Words, element
 }
 
 pub fn addition_survives_clear(edit remover: Words, edit adder: Words, element: Text) {
-  proved require is_up_to_date(adder.replica, adder.snapshot(), remover.snapshot())
+  proved require knows_own_tags_in(adder.replica, adder.snapshot(), remover.snapshot())
 
   claim fails == (old adder).snapshot().is_exhausted(old adder.replica)
   claim if succeeds { remover.has(element) and adder.has(element) }
@@ -33,7 +33,7 @@ pub fn addition_survives_key_removal(
   path: List<Text>,
   element: Text,
 ) {
-  proved require is_up_to_date(adder.replica, adder.snapshot(), remover.snapshot())
+  proved require knows_own_tags_in(adder.replica, adder.snapshot(), remover.snapshot())
 
   claim fails == (old adder).snapshot().is_exhausted(old adder.replica)
   claim if succeeds { remover.has(path, element) and adder.has(path, element) }
@@ -51,8 +51,8 @@ pub fn concurrent_puts_survive(
   second: Entry<Text, Text>,
 ) {
   proved require one.replica != other.replica
-  proved require is_up_to_date(one.replica, one.snapshot(), other.snapshot())
-  proved require is_up_to_date(other.replica, other.snapshot(), one.snapshot())
+  proved require knows_own_tags_in(one.replica, one.snapshot(), other.snapshot())
+  proved require knows_own_tags_in(other.replica, other.snapshot(), one.snapshot())
 
   claim fails
     == ((old one).snapshot().is_exhausted(old one.replica)

@@ -33,14 +33,17 @@ pub type Step<Edit> =
   | send_merged(Int, Int)
   | send_through_plain_form(Int)
 
-// This is all that's asked of the package's user. An identity is new, and a replica only keeps its
-// identity across a restart if the save has all of its own tags.
+// What README.md's "What you bring" asks of identities and saves. An identity is new, and a replica
+// only keeps its identity across a restart if the save has all of its own tags.
+//
+// The rest of that list is assumed too, since no Step can break it. A Group is of one set or map,
+// all of its members have the same types, and no save or message is ever damaged or forged.
 spec fn Group.allows(self, step: Step<R.Edit>) -> Bool {
   match step {
     :join(name) | :join_from(name, _) => not @has_member(name)
     :restart(who, save) => 0 <= who < @members.size
       and 0 <= save < @sent.size
-      and is_up_to_date(@members[who].name(), @sent[save], @members[who].state())
+      and knows_own_tags_in(@members[who].name(), @sent[save], @members[who].state())
     else => true
   }
 }
@@ -102,7 +105,7 @@ fn Group.join_from(edit self, name: Str, save: Int) {
 
 fn Group.restart(edit self, who: Int, save: Int) {
   require 0 <= who < @members.size, 0 <= save < @sent.size
-  proved require is_up_to_date(@members[who].name(), @sent[save], @members[who].state())
+  proved require knows_own_tags_in(@members[who].name(), @sent[save], @members[who].state())
 
   @members[who].restart(@sent[save])
   proof restored_is_in_step(@members[who].name(), @members[who].state(), @sent[save], @sent)
@@ -149,7 +152,7 @@ fn Group.go_back(edit self, who: Int, save: Int) fails OutOfDate | CounterExhaus
   spec before = @members[who].state()
 
   // A save has none of the replica's own tags that it doesn't know, so it's never out of date.
-  prove is_up_to_date(name, before, @sent[save])
+  prove knows_own_tags_in(name, before, @sent[save])
   delta = @members[who].go_back_to(@sent[save])
   proof edit_is_sound(name, before, delta, @members[who].state(), @sent)
   prove every at in 0..@members.size {

@@ -13,7 +13,7 @@ pub proof fn maps_meet_the_conditions(group: Group<MapReplica>) {
 
 spec fn Group.meets_the_conditions(self) -> Bool {
   are_consistent(@sent) and every a in @members {
-    every b in @members { is_up_to_date(a.name(), a.state(), b.state()) }
+    every b in @members { knows_own_tags_in(a.name(), a.state(), b.state()) }
   }
 }
 
@@ -27,8 +27,8 @@ pub fn sets_settle(edit group: Group<SetReplica>, a: Int, to_a: [Int], b: Int, t
   claim is_sum_of(group.members[a].state(), group.sent)
   claim group.members[a].set.bookkeeping().gaps == 0
 
-  group.catch_up(a, to_a)
-  group.catch_up(b, to_b)
+  group.deliver_all(a, to_a)
+  group.deliver_all(b, to_b)
 }
 
 pub fn maps_settle(edit group: Group<MapReplica>, a: Int, to_a: [Int], b: Int, to_b: [Int]) {
@@ -39,12 +39,12 @@ pub fn maps_settle(edit group: Group<MapReplica>, a: Int, to_a: [Int], b: Int, t
   claim is_sum_of(group.members[a].state(), group.sent)
   claim group.members[a].map.bookkeeping().gaps == 0
 
-  group.catch_up(a, to_a)
-  group.catch_up(b, to_b)
+  group.deliver_all(a, to_a)
+  group.deliver_all(b, to_b)
 }
 
 // Delivers the deltas at these positions, which include all of them, to one replica.
-fn Group.catch_up(edit self, who: Int, order: [Int]) fails TagReused {
+fn Group.deliver_all(edit self, who: Int, order: [Int]) fails TagReused {
   require 0 <= who < @members.size, every which in order { 0 <= which < @sent.size }
   proved require every which in 0..@sent.size { order.has(which) }
 

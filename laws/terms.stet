@@ -31,8 +31,9 @@ spec fn includes<Item: Equal + Copy + Owned>(state: Delta<Item>, delta: Delta<It
 }
 
 // Whether a replica knows of all of its own tags that `other` does. That's what it means for its
-// identity to be unique, and for its counter never to have gone backwards.
-spec fn is_up_to_date<Item: Equal + Copy + Owned>(
+// identity to be unique, and for its counter never to have gone backwards. It asks more than
+// `not own.is_outdated_by(other, replica)`, which overlooks a tag in a gap below the counter.
+spec fn knows_own_tags_in<Item: Equal + Copy + Owned>(
   replica: Str,
   own: Delta<Item>,
   other: Delta<Item>,
