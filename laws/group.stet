@@ -24,14 +24,16 @@ pub type Step<Edit> =
   | join(Text)
   | join_from(Text, Int)
   | restart(Int, Int)
-  | make(Int, Edit)
-  | go_back(Int, Int)
+  | make(Int, Change<Edit>)
   | deliver(Int, Int)
   | send_snapshot(Int)
   | send_answer(Int, Summary)
   | send_relays_answer(Int, Summary)
   | send_merged(Int, Int)
   | send_through_plain_form(Int)
+
+// Going back to a save is an edit too, but one that may add many tags.
+pub type Change<Edit> = ordinary(Edit) | go_back(Int)
 
 // What README.md's "What you bring" asks of identities and saves. An identity is new, and a replica
 // only keeps its identity across a restart if the save has all of its own tags.
@@ -78,7 +80,6 @@ fn Group.perform(edit self, step: Step<R.Edit>) {
     :join_from(name, save) => @join_from(name, save)
     :restart(who, save) => @restart(who, save)
     :make(who, change) => @make(who, change)
-    :go_back(who, save) => @go_back(who, save)
     :deliver(who, which) => @deliver(who, which)
     :send_snapshot(who) => @send_snapshot(who)
     :send_answer(who, asker) => @send_answer(who, asker)
@@ -111,37 +112,13 @@ fn Group.restart(edit self, who: Int, save: Int) {
   proof restored_is_in_step(@members[who].name(), @members[who].state(), @sent[save], @sent)
 }
 
-fn Group.make(edit self, who: Int, change: R.Edit) fails CounterExhausted {
+fn Group.make(edit self, who: Int, change: Change<R.Edit>) fails OutOfDate | CounterExhausted {
   require 0 <= who < @members.size
-
-  // No addition ever gets a tag that has been used.
-  claim if succeeds {
-    @sent.size == old @sent.size + 1 and every tag: Tag {
-      if @sent[@sent.size - 1].item_at(tag) is not none { not was_sent(tag, old @sent) }
-    }
-  }
-
-  spec name = @members[who].name()
-  spec before = @members[who].state()
-  delta = @members[who].make(change)
-  proof edit_is_sound(name, before, delta, @members[who].state(), @sent)
-  prove every at in 0..@members.size {
-    is_in_step(@members[at].name(), @members[at].state(), @sent + [delta])
-  } by {
-    if at != who {
-      more_was_sent(@members[at].name(), @members[at].state(), delta, @sent)
-    }
-  }
-
-  @sent.push(delta)
-}
-
-fn Group.go_back(edit self, who: Int, save: Int) fails OutOfDate | CounterExhausted {
-  require 0 <= who < @members.size, 0 <= save < @sent.size
+  require if change is :go_back(save) { 0 <= save < @sent.size } else { true }
 
   claim never fails OutOfDate {}
 
-  // An addition that brings an element back never gets a tag that has been used, either.
+  // No addition ever gets a tag that has been used, even one that brings an element back.
   claim if succeeds {
     @sent.size == old @sent.size + 1 and every tag: Tag {
       if @sent[@sent.size - 1].item_at(tag) is not none { not was_sent(tag, old @sent) }
@@ -150,10 +127,15 @@ fn Group.go_back(edit self, who: Int, save: Int) fails OutOfDate | CounterExhaus
 
   spec name = @members[who].name()
   spec before = @members[who].state()
+  delta = match change {
+    :ordinary(own_edit) => @members[who].make(own_edit)
+    :go_back(save) => {
+      // A save has none of the replica's own tags that it doesn't know, so it's never out of date.
+      prove knows_own_tags_in(name, before, @sent[save])
+      @members[who].go_back_to(@sent[save])
+    }
+  }
 
-  // A save has none of the replica's own tags that it doesn't know, so it's never out of date.
-  prove knows_own_tags_in(name, before, @sent[save])
-  delta = @members[who].go_back_to(@sent[save])
   proof edit_is_sound(name, before, delta, @members[who].state(), @sent)
   prove every at in 0..@members.size {
     is_in_step(@members[at].name(), @members[at].state(), @sent + [delta])
