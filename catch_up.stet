@@ -36,7 +36,7 @@ fn Delta.additions_missing_from(self, asker: Summary) -> List<Addition<Item>> {
   }
 
   missing = @live.iter()
-    .filter_map((tag, item) => if asker.has(tag) { none } else { Addition { tag, item } })
+    .filter_map((tag, item) => if asker.lists_as_seen(tag) { none } else { Addition { tag, item } })
   prove every entry in @live.entries() { asker.has_seen(entry.key) or has_tag(missing, entry.key) }
   missing
 }

@@ -33,7 +33,7 @@ pub fn Counters.is_empty(self) -> Bool {
 // Returns the fewest spans that cover the counters, in ascending order.
 pub fn Counters.spans(self) -> List<Span> {
   claim every counter: Int { @covers(counter) == is_in(counter, result) }
-  claim are_tidy(result)
+  claim are_apart(result)
 
   runs = @tags.runs()
   prove every run in runs {
@@ -93,8 +93,9 @@ pub spec fn is_in(counter: Int, spans: [Span]) -> Bool {
   any span in spans { span.0 <= counter <= span.1 }
 }
 
-// Whether the spans are in ascending order, and no two overlap or touch.
-pub spec fn are_tidy(spans: [Span]) -> Bool {
+// Whether the spans are in ascending order, and no two overlap or touch. It's what `seen.are_apart`
+// says of runs, which name a replica where spans don't.
+pub spec fn are_apart(spans: [Span]) -> Bool {
   opaque
   every later in 0..spans.size {
     every earlier in 0..later { spans[earlier].1 + 1 < spans[later].0 }

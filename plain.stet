@@ -12,9 +12,7 @@ pub PlainDelta<Item: Bytes<For>> is Bytes
 // be, so the result doesn't depend on the order in which deltas were merged.
 pub fn Delta.to_plain(self) -> PlainDelta<Item> {
   claim result.describes(self) and result.is_tidy()
-  claim every tag: Tag {
-    @has_seen(tag) == any run in result.seen { run.has(tag) }
-  }
+  claim every tag: Tag { @has_seen(tag) == cover(result.seen, tag) }
 
   proof @live.is_ascending_when_valid()
   proof entries_are_live(@live)
@@ -80,7 +78,7 @@ pub Delta<Item: Equal + Copy + Owned> is StandIn {
 pub spec fn PlainDelta.describes<Item: Equal + Copy + Owned>(self, delta: Delta<Item>) -> Bool {
   (every addition in @added { delta.has_live(addition) }) and every tag: Tag {
     (delta.item_at(tag) is not none) == has_tag(@added, tag)
-      and delta.has_seen(tag) == (has_tag(@added, tag) or any run in @seen { run.has(tag) })
+      and delta.has_seen(tag) == (has_tag(@added, tag) or cover(@seen, tag))
   }
 }
 

@@ -70,7 +70,7 @@ pub spec fn PlainSummary.is_tidy(self) -> Bool {
 }
 
 pub spec fn ReplicaSummary.is_tidy(self) -> Bool {
-  @seen.size > 0 and are_tidy(@seen) and are_tidy(@live) and every counter: Int {
+  @seen.size > 0 and are_apart(@seen) and are_apart(@live) and every counter: Int {
     if is_in(counter, @live) { is_in(counter, @seen) }
   }
 }

@@ -22,6 +22,11 @@ pub fn Run.has(self, tag: Tag) -> Bool {
   tag.replica == @replica and @first <= tag.counter <= @last
 }
 
+// Whether a tag is in one of the runs.
+pub spec fn cover(runs: [Run], tag: Tag) -> Bool {
+  any run in runs { run.has(tag) }
+}
+
 // A set of tags, kept as the fewest runs that cover it. So a replica costs one run, and each gap in
 // its tags costs another.
 pub type Seen {
@@ -118,9 +123,7 @@ pub fn Seen.last_counter(self, replica: Str) -> Int {
 
 // Returns the runs in order of replica, and then of counter.
 pub fn Seen.runs(self) -> List<Run> {
-  claim every tag: Tag {
-    @covers(tag) == any run in result { run.has(tag) }
-  }
+  claim every tag: Tag { @covers(tag) == cover(result, tag) }
 
   claim are_apart(result) and result.size == @run_count()
 
@@ -158,9 +161,7 @@ pub fn Seen.add(edit self, run: Run) {
 }
 
 pub fn Seen.add_all(edit self, runs: [Run]) {
-  claim every tag: Tag {
-    @covers(tag) == ((old self).covers(tag) or any run in runs { run.has(tag) })
-  }
+  claim every tag: Tag { @covers(tag) == ((old self).covers(tag) or cover(runs, tag)) }
 
   for run in runs { @add(run) }
 }

@@ -5,7 +5,7 @@ part plain_summary, proofs/summary
 import bytes { Bytes }
 import json { Json }
 import sorted { SortedMap }
-import ./counters { Counters, Span, are_tidy, is_in, span_of }
+import ./counters { Counters, Span, are_apart, is_in, span_of }
 import ./room
 import ./seen { Run, Tag, cover }
 
@@ -66,7 +66,8 @@ fn Summary.add(edit self, more: ReplicaSummary) {
   if not known.seen.is_empty() { _ = room.put(edit @replicas, more.replica, known) }
 }
 
-internal fn Summary.has(self, tag: Tag) -> Bool {
+// This is `has_seen` for code, which can't call a spec function.
+internal fn Summary.lists_as_seen(self, tag: Tag) -> Bool {
   claim result == @has_seen(tag)
 
   @replicas.get(tag.replica) is some(known) and known.seen.has(tag.counter)
@@ -92,7 +93,7 @@ fn Summary.removals_of(self, replica: Text, other: Summary) -> List<Run> {
 }
 
 internal fn Summary.standing(self, other: Summary) -> Standing {
-  claim result.says(@is_news_to(other), other.is_news_to(self))
+  claim result.says(@knows_more_than(other), other.knows_more_than(self))
 
   match (@has_news_for(other), other.has_news_for(self)) {
     (false, false) => :same
@@ -104,7 +105,7 @@ internal fn Summary.standing(self, other: Summary) -> Standing {
 
 // This doesn't list the runs, since each would have a copy of an identity that came from outside.
 fn Summary.has_news_for(self, other: Summary) -> Bool {
-  claim result == @is_news_to(other)
+  claim result == @knows_more_than(other)
 
   @identities().any(replica => @has_news_of(replica, other))
 }
@@ -166,10 +167,12 @@ pub spec fn Summary.has_live(self, tag: Tag) -> Bool {
 
 pub spec fn Summary.has_removed(self, tag: Tag) -> Bool { @has_seen(tag) and not @has_live(tag) }
 
-internal spec fn Summary.is_news_to(self, other: Summary) -> Bool {
+// Whether `knows_more_of` holds for any tag.
+internal spec fn Summary.knows_more_than(self, other: Summary) -> Bool {
   any tag: Tag { @knows_more_of(tag, other) }
 }
 
+// Whether a tag has gone further here than in `other`, on its way from unseen to live to removed.
 internal spec fn Summary.knows_more_of(self, tag: Tag, other: Summary) -> Bool {
   (@has_seen(tag) and not other.has_seen(tag)) or (@has_removed(tag) and not other.has_removed(tag))
 }

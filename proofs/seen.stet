@@ -78,10 +78,6 @@ proof fn nothing_touches(runs: [Run], run: Run) {
   }
 }
 
-pub spec fn cover(runs: [Run], tag: Tag) -> Bool {
-  any run in runs { run.has(tag) }
-}
-
 pub spec fn cover_the_same(one: [Run], other: [Run]) -> Bool {
   every tag: Tag { cover(one, tag) == cover(other, tag) }
 }

@@ -4,7 +4,7 @@ part of summary
 
 spec fn ReplicaSummary.shows(self, replica: Str, known: Known) -> Bool {
   opaque
-  @replica == replica and are_tidy(@seen) and are_tidy(@live) and every counter: Int {
+  @replica == replica and are_apart(@seen) and are_apart(@live) and every counter: Int {
     is_in(counter, @seen) == known.seen.covers(counter)
       and is_in(counter, @live) == known.live.covers(counter)
   }
