@@ -59,7 +59,9 @@ fn Delta.live_runs(self) -> List<Run> {
   runs
 }
 
-// Adds a tag to the last run if it comes straight after it, and otherwise as a new run.
+// Adds a tag to the last run if it comes straight after it, and otherwise as a new run. `Seen.add`
+// joins runs too, but takes them in any order, and so searches a table for each. These tags come in
+// order, and using a Seen for them made catching up about four times as slow.
 fn push_tag(edit runs: List<Run>, tag: Tag) {
   require tag.counter >= 1
 

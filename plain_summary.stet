@@ -35,7 +35,7 @@ pub fn Summary.from_plain(plain: PlainSummary) -> Summary {
   claim plain.describes(result)
 
   var summary = Summary { replicas: SortedMap.new() }
-  for listed in plain.replicas { summary.add(listed) }
+  for listed in plain.replicas { summary.add(listed.replica, listed.seen, listed.live) }
   summary
 }
 

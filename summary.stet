@@ -37,7 +37,7 @@ internal fn Summary.of(seen: [Run], live: [Run]) -> Summary {
       summary.has_seen(tag) == cover(seen[..at], tag) and not summary.has_live(tag)
     }
 
-    summary.add(ReplicaSummary { replica: run.replica, seen: [span_of(run)], live: [] })
+    summary.add(run.replica, seen: [span_of(run)], live: [])
   }
 
   for at, run in live {
@@ -46,24 +46,26 @@ internal fn Summary.of(seen: [Run], live: [Run]) -> Summary {
         and summary.has_live(tag) == cover(live[..at], tag)
     }
 
-    summary.add(ReplicaSummary { replica: run.replica, seen: [], live: [span_of(run)] })
+    summary.add(run.replica, seen: [], live: [span_of(run)])
   }
 
   summary
 }
 
-fn Summary.add(edit self, more: ReplicaSummary) {
+// Adds some of a replica's counters. Those that are live count as seen too.
+fn Summary.add(edit self, replica: Text, seen: [Span], live: [Span]) {
   claim every tag: Tag {
-    @has_seen(tag) == ((old self).has_seen(tag) or more.has_seen(tag))
-      and @has_live(tag) == ((old self).has_live(tag) or more.has_live(tag))
+    is_seen = tag.replica == replica and is_in(tag.counter, seen)
+    is_live = tag.replica == replica and is_in(tag.counter, live)
+    @has_seen(tag) == ((old self).has_seen(tag) or is_seen or is_live)
+      and @has_live(tag) == ((old self).has_live(tag) or is_live)
   }
 
-  var known = @replicas.remove(more.replica)
-    else Known { seen: Counters.new(), live: Counters.new() }
-  known.seen.add_all(more.seen)
-  known.seen.add_all(more.live)
-  known.live.add_all(more.live)
-  if not known.seen.is_empty() { _ = room.put(edit @replicas, more.replica, known) }
+  var known = @replicas.remove(replica) else Known { seen: Counters.new(), live: Counters.new() }
+  known.seen.add_all(seen)
+  known.seen.add_all(live)
+  known.live.add_all(live)
+  if not known.seen.is_empty() { _ = room.put(edit @replicas, replica, known) }
 }
 
 // This is `has_seen` for code, which can't call a spec function.
