@@ -16,7 +16,7 @@ pub fn Delta.answer(self, asker: Summary) -> Delta<Item> {
 
   var answer = Delta<Item>.new()
   answer.seen.add_all(@summary().removals_missing_from(asker))
-  additions = @additions_missing_from(asker)
+  additions = @unseen_additions(tag => asker.lists_as_seen(tag))
   answer.seen.add_all(additions.map(addition => run_of(addition.tag)))
   put_each(edit answer.live, additions)
   answer
@@ -27,18 +27,6 @@ pub fn Delta.standing(self, other: Summary) -> Standing {
   claim @stands(result, other)
 
   @summary().standing(other)
-}
-
-fn Delta.additions_missing_from(self, asker: Summary) -> List<Addition<Item>> {
-  claim every addition in result { @has_live(addition) and not asker.has_seen(addition.tag) }
-  claim every tag: Tag {
-    if @item_at(tag) is not none and not asker.has_seen(tag) { has_tag(result, tag) }
-  }
-
-  missing = @live.iter()
-    .filter_map((tag, item) => if asker.lists_as_seen(tag) { none } else { Addition { tag, item } })
-  prove every entry in @live.entries() { asker.has_seen(entry.key) or has_tag(missing, entry.key) }
-  missing
 }
 
 // Returns runs that cover just the live tags.

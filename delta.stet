@@ -130,3 +130,16 @@ fn additions_of<Item: Equal + Copy + Owned>(entries: Iter<Tag, Item>) -> List<Ad
 
   entries.map((tag, item) => Addition { tag, item })
 }
+
+// Returns the additions that are live here, and that another side hasn't seen.
+fn Delta.unseen_additions(self, is_seen: pure fn(Tag) -> Bool) -> List<Addition<Item>> {
+  claim every addition in result { @has_live(addition) and not is_seen(addition.tag) }
+  claim every tag: Tag {
+    if @item_at(tag) is not none and not is_seen(tag) { has_tag(result, tag) }
+  }
+
+  unseen =
+    @live.iter().filter_map((tag, item) => if is_seen(tag) { none } else { Addition { tag, item } })
+  prove every entry in @live.entries() { is_seen(entry.key) or has_tag(unseen, entry.key) }
+  unseen
+}

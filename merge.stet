@@ -45,7 +45,11 @@ internal fn Delta.absorb(edit self, other: Delta<Item>) -> Changes<Item> {
     }
   }
 
-  changes = Changes { dropped: @dropped_by(other), gained: @gained_from(other) }
+  changes = Changes {
+    dropped: @dropped_by(other),
+    gained: other.unseen_additions(tag => @seen.has(tag)),
+  }
+
   @seen.add_all(other.seen.runs())
   remove_each(edit @live, changes.dropped)
   put_each(edit @live, changes.gained)
@@ -88,17 +92,4 @@ fn Delta.additions_in(self, run: Run) -> List<Addition<Item>> {
   first = Tag { replica: run.replica, counter: run.first }
   last = Tag { replica: run.replica, counter: run.last }
   additions_of(@live.iter().at_least(first).at_most(last))
-}
-
-// Returns the additions that are live in `other`, and haven't been seen here.
-fn Delta.gained_from(self, other: Delta<Item>) -> List<Addition<Item>> {
-  claim every addition in result { other.has_live(addition) and not @has_seen(addition.tag) }
-  claim every tag: Tag {
-    if other.item_at(tag) is not none and not @has_seen(tag) { has_tag(result, tag) }
-  }
-
-  gained = other.live.iter()
-    .filter_map((tag, item) => if @seen.has(tag) { none } else { Addition { tag, item } })
-  prove every entry in other.live.entries() { @has_seen(entry.key) or has_tag(gained, entry.key) }
-  gained
 }
