@@ -16,9 +16,7 @@ pub fn Delta.answer(self, asker: Summary) -> Delta<Item> {
 
   var answer = Delta<Item>.new()
   answer.seen.add_all(@summary().removals_missing_from(asker))
-  additions = @unseen_additions(tag => asker.lists_as_seen(tag))
-  answer.seen.add_all(additions.map(addition => run_of(addition.tag)))
-  put_each(edit answer.live, additions)
+  answer.record(@unseen_additions(tag => asker.lists_as_seen(tag)))
   answer
 }
 

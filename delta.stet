@@ -52,40 +52,36 @@ internal fn Delta.removing(tags: [Tag]) -> Delta<Item> {
 }
 
 // Returns a delta that removes the given tags, and makes an addition.
-internal fn Delta.replacing(tags: [Tag], addition: Addition<Item>) -> Delta<Item> {
+internal fn Delta.replacing(tags: [Tag], take addition: Addition<Item>) -> Delta<Item> {
   require every tag in tags { tag.counter >= 1 }
 
   claim every tag: Tag {
-    result.has_seen(tag) == (tag == addition.tag or tags.has(tag))
-      and result.item_at(tag) == if tag == addition.tag { some(addition.item) } else { none }
+    result.has_seen(tag) == (tag == (old addition).tag or tags.has(tag))
+      and result.item_at(tag)
+        == if tag == (old addition).tag { some((old addition).item) } else { none }
   }
 
   var delta = Delta<Item>.removing(tags)
-  delta.put(addition)
+  delta.record([addition])
   delta
 }
 
-fn Delta.put(edit self, addition: Addition<Item>) {
-  @seen.add(run_of(addition.tag))
-  _ = room.put(edit @live, addition.tag, addition.item)
+// Makes additions seen and live in a delta that's being built. Unlike a merge, it takes no notice
+// of what the delta already says of their tags.
+fn Delta.record(edit self, additions: [Addition<Item>]) {
+  proved require not reuse_a_tag(additions)
+
+  claim every addition in additions { @has_live(addition) }
+  claim every tag: Tag {
+    @has_seen(tag) == ((old self).has_seen(tag) or has_tag(additions, tag))
+      and (has_tag(additions, tag) or @item_at(tag) == (old self).item_at(tag))
+  }
+
+  for addition in additions { @seen.add(run_of(addition.tag)) }
+  put_each(edit @live, additions)
 }
 
-// Returns the tag for a replica's next addition. The counter comes from what has been seen, and not
-// from a field of its own, so a state can't be saved without it.
-internal fn Delta.next_tag(self, replica: Str) -> Tag fails CounterExhausted {
-  claim fails == @is_exhausted(replica)
-  claim if succeeds { @is_next_tag(replica, result) }
-
-  counter = @seen.last_counter(replica).checked_add(1) else fail CounterExhausted {}
-  Tag { replica, counter }
-}
-
-fn run_of(tag: Tag) -> Run {
-  require tag.counter >= 1
-
-  Run { replica: tag.replica, first: tag.counter, last: tag.counter }
-}
-
+// This is the half of `record` that a merge needs, since that takes in whole runs of seen tags.
 fn put_each<Item: Equal + Copy + Owned>(
   edit live: SortedMap<Tag, Item>,
   additions: [Addition<Item>],
@@ -115,6 +111,22 @@ fn put_each<Item: Equal + Copy + Owned>(
 
     _ = room.put(edit live, addition.tag, addition.item)
   }
+}
+
+// Returns the tag for a replica's next addition. The counter comes from what has been seen, and not
+// from a field of its own, so a state can't be saved without it.
+internal fn Delta.next_tag(self, replica: Str) -> Tag fails CounterExhausted {
+  claim fails == @is_exhausted(replica)
+  claim if succeeds { @is_next_tag(replica, result) }
+
+  counter = @seen.last_counter(replica).checked_add(1) else fail CounterExhausted {}
+  Tag { replica, counter }
+}
+
+fn run_of(tag: Tag) -> Run {
+  require tag.counter >= 1
+
+  Run { replica: tag.replica, first: tag.counter, last: tag.counter }
 }
 
 // Returns an addition for each entry, in the same order.

@@ -80,3 +80,10 @@ internal spec fn has_tag<Item>(additions: [Addition<Item>], tag: Tag) -> Bool {
 internal spec fn lists<Item: Equal>(additions: [Addition<Item>], item: Item, tag: Tag) -> Bool {
   any addition in additions { addition.tag == tag and addition.item == item }
 }
+
+// Whether one tag is on two different items.
+spec fn reuse_a_tag<Item: Equal>(additions: [Addition<Item>]) -> Bool {
+  any a in additions {
+    any b in additions { a.tag == b.tag and a.item != b.item }
+  }
+}

@@ -24,7 +24,7 @@ internal fn Delta.edit_back_to<Item: Key + Copy + Owned>(
   if missing.size > Int.max_value() - last { fail CounterExhausted {} }
 
   var delta = Delta<Item>.removing(@tags_outside(wanted))
-  delta.put_after(last, replica, missing.keys())
+  delta.record(tagged_after(last, replica, missing.keys()))
   delta
 }
 
@@ -55,38 +55,26 @@ fn Delta.tags_outside<Item: Key + Copy + Owned>(self, items: Set<Item>) -> List<
   tags
 }
 
-// Puts the items under the replica's counters that follow `last`.
-fn Delta.put_after(edit self, last: Int, replica: Str, items: [Item]) {
-  require 0 <= last <= Int.max_value() - items.size
-
-  claim @is_extension_of(old self, last, replica, items)
-  claim every item in items { @has_item(item) }
-
-  for at, item in items {
-    invariant @is_extension_of(old self, last, replica, items[..at])
-
-    @put(Addition { tag: Tag { replica, counter: last + at + 1 }, item })
-  }
-
-  prove every at in 0..items.size {
-    @item_at(Tag { replica, counter: last + at + 1 }) == some(items[at])
-  }
-}
-
-spec fn Delta.is_extension_of(
-  self,
-  before: Delta<Item>,
+// Gives the items the replica's counters that follow `last`.
+fn tagged_after<Item: Equal + Copy + Owned>(
   last: Int,
   replica: Str,
   items: [Item],
-) -> Bool {
-  every tag: Tag {
-    if tag.replica == replica and last < tag.counter <= last + items.size {
-      @has_seen(tag) and @item_at(tag) == some(items[tag.counter - last - 1])
-    } else {
-      @has_seen(tag) == before.has_seen(tag) and @item_at(tag) == before.item_at(tag)
-    }
+) -> List<Addition<Item>> {
+  require 0 <= last <= Int.max_value() - items.size
+
+  claim not reuse_a_tag(result)
+  claim every tag: Tag {
+    has_tag(result, tag) == (tag.replica == replica and last < tag.counter <= last + items.size)
   }
+
+  claim every item: Item {
+    items.has(item) == any addition in result { addition.item == item }
+  }
+
+  List.filled_by(items.size, at => {
+    Addition { tag: Tag { replica, counter: last + at + 1 }, item: items[at] }
+  })
 }
 
 // Whether the same items are live in both, whatever their tags.

@@ -82,11 +82,7 @@ pub spec fn PlainDelta.describes<Item: Equal + Copy + Owned>(self, delta: Delta<
   }
 }
 
-pub spec fn PlainDelta.reuses_a_tag<Item: Equal>(self) -> Bool {
-  any a in @added {
-    any b in @added { a.tag == b.tag and a.item != b.item }
-  }
-}
+pub spec fn PlainDelta.reuses_a_tag<Item: Equal>(self) -> Bool { reuse_a_tag(@added) }
 
 // Whether both lists are in order, with no tag added twice and no two runs that could be joined.
 pub spec fn PlainDelta.is_tidy(self) -> Bool {
