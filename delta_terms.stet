@@ -53,9 +53,11 @@ pub spec fn Delta.means_the_same_as(self, other: Delta<Item>) -> Bool {
 }
 
 pub spec fn Delta.conflicts_with(self, other: Delta<Item>) -> Bool {
-  any tag: Tag {
-    @item_at(tag) is some(own) and other.item_at(tag) is some(theirs) and own != theirs
-  }
+  any tag: Tag { @conflicts_at(tag, other) }
+}
+
+spec fn Delta.conflicts_at(self, tag: Tag, other: Delta<Item>) -> Bool {
+  @item_at(tag) is some(own) and other.item_at(tag) is some(theirs) and own != theirs
 }
 
 // A merge has seen what either side has, and a tag is live in it unless either side removed it.

@@ -9,11 +9,6 @@ proof fn entries_are_live<Item: Equal + Copy + Owned>(live: SortedMap<Tag, Item>
   claim every entry in live.entries() { live.value_of(entry.key) == some(entry.value) }
 }
 
-spec fn Delta.conflicts_at(self, tag: Tag, other: Delta<Item>) -> Bool {
-  opaque
-  @item_at(tag) is some(own) and other.item_at(tag) is some(theirs) and own != theirs
-}
-
 // A set that has just the members of a difference is the same size as it.
 proof fn difference_is_counted<Item: Key + Copy + Owned>(
   items: Set<Item>,
