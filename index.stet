@@ -3,9 +3,9 @@
 part proofs/index
 
 import sorted { SortedMap }
-import ./delta { Changes, lists }
 import ./room
 import ./seen { Tag }
+import ./tag_index { TagIndex }
 
 // An element can have any number of tags, if its additions arrive long before their removals. So
 // each pair is a key of its own, and no list of tags has to be searched.
@@ -26,62 +26,32 @@ pub fn Index.new() -> Index<Element> {
   Index { pairs: SortedMap.new(), size: 0 }
 }
 
-pub spec fn Index.holds(self, element: Element, tag: Tag) -> Bool {
-  @pairs.value_of((element, tag)) is not none
-}
-
-pub fn Index.add(edit self, element: Element, tag: Tag) {
-  claim every e: Element {
-    every t: Tag {
-      @holds(e, t) == ((old self).holds(e, t) or (e == element and t == tag))
-    }
+pub Index<Element> is TagIndex {
+  spec fn holds(self, element: Element, tag: Tag) -> Bool {
+    @pairs.value_of((element, tag)) is not none
   }
 
-  if not @has(element) { @size += 1 }
-  _ = room.put(edit @pairs, (element, tag), ())
-  proof count_after_edit(old @pairs, @pairs, element)
-}
-
-pub fn Index.remove(edit self, element: Element, tag: Tag) {
-  claim every e: Element {
-    every t: Tag {
-      @holds(e, t) == ((old self).holds(e, t) and not (e == element and t == tag))
-    }
-  }
-
-  if @pairs.remove((element, tag)) is not none and not has_element(@pairs, element) { @size -= 1 }
-  proof count_after_edit(old @pairs, @pairs, element)
-}
-
-// Follows what a merge did to the state that this is an index of.
-internal fn Index.update(edit self, changes: Changes<Element>) {
-  claim every e: Element {
-    every t: Tag {
-      @holds(e, t)
-        == (lists(changes.gained, e, t)
-          or ((old self).holds(e, t) and not lists(changes.dropped, e, t)))
-    }
-  }
-
-  for at, addition in changes.dropped {
-    invariant every e: Element {
+  fn add(edit self, element: Element, tag: Tag) {
+    claim every e: Element {
       every t: Tag {
-        @holds(e, t) == ((old self).holds(e, t) and not lists(changes.dropped[..at], e, t))
+        @holds(e, t) == ((old self).holds(e, t) or (e == element and t == tag))
       }
     }
 
-    @remove(addition.item, addition.tag)
+    if not @has(element) { @size += 1 }
+    _ = room.put(edit @pairs, (element, tag), ())
+    proof count_after_edit(old @pairs, @pairs, element)
   }
 
-  spec kept = self
-  for at, addition in changes.gained {
-    invariant every e: Element {
+  fn remove(edit self, element: Element, tag: Tag) {
+    claim every e: Element {
       every t: Tag {
-        @holds(e, t) == (kept.holds(e, t) or lists(changes.gained[..at], e, t))
+        @holds(e, t) == ((old self).holds(e, t) and not (e == element and t == tag))
       }
     }
 
-    @add(addition.item, addition.tag)
+    if @pairs.remove((element, tag)) is not none and not has_element(@pairs, element) { @size -= 1 }
+    proof count_after_edit(old @pairs, @pairs, element)
   }
 }
 

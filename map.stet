@@ -6,6 +6,7 @@ import ./index { is_ascending }
 import ./path_index { Entry, PathIndex, are_in_order }
 import ./seen { Tag }
 import ./summary { Standing, Summary }
+import ./tag_index { TagIndex }
 
 pub type MapDelta<K: Key + Ordered + Copy + Owned, Element: Key + Ordered + Copy + Owned> =
   Delta<Entry<K, Element>>

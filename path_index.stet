@@ -3,10 +3,10 @@
 part proofs/path_index
 
 import sorted { Iter, SortedMap, has_entry, lt }
-import ./delta { Changes, lists }
 import ./index { Index, is_ascending }
 import ./room
 import ./seen { Tag }
+import ./tag_index { TagIndex }
 
 // An element, and the keys that lead to it from the top of a map.
 pub data Entry<K, Element> { path: List<K>, element: Element }
@@ -47,77 +47,47 @@ pub fn PathIndex.new() -> PathIndex<K, Element> {
   PathIndex { places: SortedMap.new() }
 }
 
-pub spec fn PathIndex.holds(self, entry: Entry<K, Element>, tag: Tag) -> Bool {
-  @places.value_of(entry.path) is some(place) and place.holds(entry.element, tag)
+pub PathIndex<K, Element> is TagIndex {
+  spec fn holds(self, entry: Entry<K, Element>, tag: Tag) -> Bool {
+    @places.value_of(entry.path) is some(place) and place.holds(entry.element, tag)
+  }
+
+  fn add(edit self, entry: Entry<K, Element>, tag: Tag) {
+    claim every e: Entry<K, Element> {
+      every t: Tag {
+        @holds(e, t) == ((old self).holds(e, t) or (e == entry and t == tag))
+      }
+    }
+
+    proof @places.is_ascending_when_valid()
+    edit place = @places.get(entry.path) else {
+      var first = Index<Element>.new()
+      first.add(entry.element, tag)
+      _ = room.put(edit @places, entry.path, first)
+      return
+    }
+
+    place.add(entry.element, tag)
+  }
+
+  fn remove(edit self, entry: Entry<K, Element>, tag: Tag) {
+    claim every e: Entry<K, Element> {
+      every t: Tag {
+        @holds(e, t) == ((old self).holds(e, t) and not (e == entry and t == tag))
+      }
+    }
+
+    edit place = @places.get(entry.path) else return
+    place.remove(entry.element, tag)
+
+    // Without this step, the proof for Int keys needs a long search.
+    prove @places.is_valid() by { (old @places).is_ascending_when_valid() }
+    if place.is_empty() { _ = @places.remove(entry.path) }
+  }
 }
 
 pub spec fn PathIndex.has(self, entry: Entry<K, Element>) -> Bool {
   any tag: Tag { @holds(entry, tag) }
-}
-
-fn PathIndex.add(edit self, entry: Entry<K, Element>, tag: Tag) {
-  claim every e: Entry<K, Element> {
-    every t: Tag {
-      @holds(e, t) == ((old self).holds(e, t) or (e == entry and t == tag))
-    }
-  }
-
-  proof @places.is_ascending_when_valid()
-  edit place = @places.get(entry.path) else {
-    var first = Index<Element>.new()
-    first.add(entry.element, tag)
-    _ = room.put(edit @places, entry.path, first)
-    return
-  }
-
-  place.add(entry.element, tag)
-}
-
-fn PathIndex.remove(edit self, entry: Entry<K, Element>, tag: Tag) {
-  claim every e: Entry<K, Element> {
-    every t: Tag {
-      @holds(e, t) == ((old self).holds(e, t) and not (e == entry and t == tag))
-    }
-  }
-
-  edit place = @places.get(entry.path) else return
-  place.remove(entry.element, tag)
-
-  // Without this step, the proof for Int keys needs a long search.
-  prove @places.is_valid() by { (old @places).is_ascending_when_valid() }
-  if place.is_empty() { _ = @places.remove(entry.path) }
-}
-
-// Follows what a merge did to the state that this is an index of.
-internal fn PathIndex.update(edit self, changes: Changes<Entry<K, Element>>) {
-  claim every e: Entry<K, Element> {
-    every t: Tag {
-      @holds(e, t)
-        == (lists(changes.gained, e, t)
-          or ((old self).holds(e, t) and not lists(changes.dropped, e, t)))
-    }
-  }
-
-  for at, addition in changes.dropped {
-    invariant every e: Entry<K, Element> {
-      every t: Tag {
-        @holds(e, t) == ((old self).holds(e, t) and not lists(changes.dropped[..at], e, t))
-      }
-    }
-
-    @remove(addition.item, addition.tag)
-  }
-
-  spec kept = self
-  for at, addition in changes.gained {
-    invariant every e: Entry<K, Element> {
-      every t: Tag {
-        @holds(e, t) == (kept.holds(e, t) or lists(changes.gained[..at], e, t))
-      }
-    }
-
-    @add(addition.item, addition.tag)
-  }
 }
 
 pub fn PathIndex.is_empty(self) -> Bool {

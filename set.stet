@@ -4,6 +4,7 @@ import ./delta { Addition, Bookkeeping, CounterExhausted, Delta, OutOfDate, TagR
 import ./index { Index, is_ascending }
 import ./seen { Tag }
 import ./summary { Standing, Summary }
+import ./tag_index { TagIndex }
 
 // It can't be copied, since two copies would give the same tag to different additions.
 pub unique type AddWinsSet<Element: Key + Ordered + Copy + Owned> {
