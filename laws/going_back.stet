@@ -60,7 +60,9 @@ pub fn set_stays_put(edit set: Words, save: Delta<Text>) -> Delta<Text> {
     every tag: Tag { not result.has_seen(tag) }
   }
 
-  set.go_back_to(save)
+  delta = set.go_back_to(save)
+  proof no_difference_is_empty(delta, (old set).snapshot(), save)
+  delta
 }
 
 pub fn map_stays_put(edit map: Lists, save: MapDelta<Text, Text>) -> MapDelta<Text, Text> {
@@ -72,7 +74,32 @@ pub fn map_stays_put(edit map: Lists, save: MapDelta<Text, Text>) -> MapDelta<Te
     every tag: Tag { not result.has_seen(tag) }
   }
 
-  map.go_back_to(save)
+  delta = map.go_back_to(save)
+  proof no_difference_is_empty(delta, (old map).snapshot(), save)
+  delta
+}
+
+// Without this lemma, the two proofs above can need a long search.
+proof fn no_difference_is_empty<Item: Equal + Copy + Owned>(
+  delta: Delta<Item>,
+  before: Delta<Item>,
+  save: Delta<Item>,
+) {
+  require before.holds_the_same_as(save), delta.is_difference_of(before, save)
+
+  claim every tag: Tag { not delta.has_seen(tag) }
+
+  prove every item: Item { not delta.has_item(item) }
+  prove every tag: Tag {
+    if delta.item_at(tag) is some(item) { delta.has_item(item) }
+  }
+
+  prove every tag: Tag { delta.item_at(tag) is none }
+  prove every tag: Tag {
+    if before.item_at(tag) is some(item) { before.has_item(item) }
+  }
+
+  prove every tag: Tag { not delta.has_removed(tag) }
 }
 
 // Wherever the delta is applied, nobody loses an addition of an element that the snapshot holds, or
