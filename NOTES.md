@@ -37,7 +37,6 @@ Editing:
 - Adding an element that's already there is an edit. It replaces the additions of it that the replica
   had seen, and so survives a concurrent removal.
 - Removing what isn't there succeeds, and returns a delta that changes nothing.
-- A delta takes effect as it arrives, and never waits for an earlier one.
 - A replica that applies one of its own tags that it didn't know moves its counter past that tag.
 - An identity that has ever added something is remembered for good, as one run.
 
@@ -45,7 +44,7 @@ Going back:
 - It takes in none of the snapshot's tags, so a snapshot is never refused for one tag on two items.
 - Its new tags follow the highest of its own that the replica has seen. A tag of its own that only
   the snapshot knows, in a gap below that, doesn't make it out of date.
-- It doesn't mend two replicas with one tag on two items, or undo a removal that hasn't arrived.
+- It doesn't mend two replicas with one tag on two items, or undo edits that haven't arrived.
 - Two replicas that go back to different saves at once can end up with neither's contents.
 
 Messages:
@@ -55,7 +54,6 @@ Messages:
   counts as seen. It's refused if a field is missing, or a run isn't a pair.
 - Reading a delta strictly also refuses an unknown field outside its keys and elements, and a counter
   that's written as 3.0. A summary has no keys or elements, so it needn't be read strictly.
-- Neither a delta nor a summary says which set or map it's for. The caller keeps those apart.
 - An identity's length has no limit. An answer names one in each run, as any delta does, where a
   summary names it once. So with a very long identity, an answer can be far larger than the summary.
 - Entries needn't be printable whole, nor they or the bookkeeping counts be encodable whole. Their
