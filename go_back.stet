@@ -59,22 +59,33 @@ fn Delta.tags_outside<Item: Key + Copy + Owned>(self, items: Set<Item>) -> List<
 fn tagged_after<Item: Equal + Copy + Owned>(
   last: Int,
   replica: Str,
-  items: [Item],
+  take items: List<Item>,
 ) -> List<Addition<Item>> {
   require 0 <= last <= Int.max_value() - items.size
 
+  spec given = old items
+
   claim not reuse_a_tag(result)
   claim every tag: Tag {
-    has_tag(result, tag) == (tag.replica == replica and last < tag.counter <= last + items.size)
+    has_tag(result, tag) == (tag.replica == replica and last < tag.counter <= last + given.size)
   }
 
   claim every item: Item {
-    items.has(item) == any addition in result { addition.item == item }
+    given.has(item) == any addition in result { addition.item == item }
   }
 
-  List.filled_by(items.size, at => {
-    Addition { tag: Tag { replica, counter: last + at + 1 }, item: items[at] }
-  })
+  var additions = List<Addition<Item>>()
+  additions.reserve(items.size)
+  for at, item in take items {
+    invariant additions.size == at and every done in 0..at {
+      additions[done].tag == Tag { replica, counter: last + done + 1 }
+        and additions[done].item == given[done]
+    }
+
+    additions.push(Addition { tag: Tag { replica, counter: last + at + 1 }, item })
+  }
+
+  additions
 }
 
 // Whether the same items are live in both, whatever their tags.

@@ -157,7 +157,7 @@ pub fn Seen.add(edit self, run: Run) {
   claim every tag: Tag { @covers(tag) == ((old self).covers(tag) or run.has(tag)) }
 
   joined = @take_joined(run)
-  _ = room.put(edit @starts, Tag { replica: run.replica, counter: joined.last }, joined.first)
+  _ = room.put(edit @starts, Tag { replica: joined.replica, counter: joined.last }, joined.first)
 }
 
 pub fn Seen.add_all(edit self, runs: [Run]) {
