@@ -22,6 +22,7 @@ internal fn Delta.check_agrees_with(self, other: Delta<Item>) fails TagReused {
 
   spec all = other.live.entries()
   for at, entry in other.live.iter() {
+    // The loop goes through `all` in order, which the step below it relies on.
     invariant identical(_rest.remaining(), all[at..])
 
     if @live.get(entry.key) is some(own) and own != entry.value {

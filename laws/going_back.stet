@@ -74,12 +74,10 @@ pub fn map_stays_put(edit map: Lists, save: MapDelta<Text, Text>) -> MapDelta<Te
     every tag: Tag { not result.has_seen(tag) }
   }
 
-  delta = map.go_back_to(save)
-  proof no_difference_is_empty(delta, (old map).snapshot(), save)
-  delta
+  map.go_back_to(save)
 }
 
-// Without this lemma, the two proofs above can need a long search.
+// Without this lemma, the proof of `set_stays_put` needs a long search.
 proof fn no_difference_is_empty<Item: Equal + Copy + Owned>(
   delta: Delta<Item>,
   before: Delta<Item>,
@@ -89,17 +87,9 @@ proof fn no_difference_is_empty<Item: Equal + Copy + Owned>(
 
   claim every tag: Tag { not delta.has_seen(tag) }
 
-  prove every item: Item { not delta.has_item(item) }
   prove every tag: Tag {
     if delta.item_at(tag) is some(item) { delta.has_item(item) }
   }
-
-  prove every tag: Tag { delta.item_at(tag) is none }
-  prove every tag: Tag {
-    if before.item_at(tag) is some(item) { before.has_item(item) }
-  }
-
-  prove every tag: Tag { not delta.has_removed(tag) }
 }
 
 // Wherever the delta is applied, nobody loses an addition of an element that the snapshot holds, or
