@@ -1,9 +1,9 @@
 # Notes
 
 ## Rules that must always hold
-1. Replicas that have received the same deltas hold the same contents, whatever the order, however
-   often each one came, and whether or not they were merged first. Merging deltas and then applying
-   the result does the same as applying them one by one.
+1. Replicas that have received the same deltas hold the same contents, whatever the order, and
+   however often each one came. Merging deltas and then applying the result does the same as
+   applying them one by one.
 2. A removal takes away just the additions that the remover had seen. One that it hadn't seen
    survives, even beneath a removed key.
 3. An addition that was removed doesn't come back when an old delta arrives late or again.

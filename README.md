@@ -50,8 +50,9 @@ demo/main.stet is a longer example. Build it with `stet build demo/main.stet -o 
 - A *snapshot* is a replica's whole state, as one delta. You can send it, or keep it as a *save*.
 
 ## What you bring
-The package can't check most of these. If you break one, additions can be lost and replicas can
-differ with no warning.
+If you break one of these rules, additions can be lost and replicas can differ with no warning.
+Nothing checks that an identity is new, that a save or a message is intact, that a delta is for this
+set or map, or that a peer is honest. Only going back checks whether a save is out of date.
 
 - **Key and element types that have `==` and `<`,** such as text, integers, tuples, lists, or a
   record that says `is Ordered`. A variant can't be ordered, so store its name. Floats can't be keys.
@@ -376,7 +377,7 @@ If your program has claims that rely on the package's, it proves those again for
 - The rules above for keys and elements of other types, such as a record. Three replicas are compared
   with a model that keeps a record of every removal.
 - That a `Delta` or a `Summary` reads back the same when you give it straight to json or bytes, that
-  bad numbers are refused there, and that the JSON and the bytes haven't changed.
+  JSON with a bad number is refused, and that some samples keep their exact JSON and bytes.
 - That `json.decode_strict` and bytes refuse a key or an element with a field that the reader lacks.
 - That a replica can keep its identity after a crash that loses edits which it hadn't saved or sent.
 - That going back gives each missing element only one new tag.
